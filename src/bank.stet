@@ -1,0 +1,179 @@
+// The players' chips, their bets and the pot.
+import ./pieces { Marble }
+
+pub const starting_chips = 60
+pub const max_stake = 10
+pub const exact_odds = 4
+
+pub type Stake = Int where 1 <= it <= max_stake
+
+// `place` is a piece's number, or one more than the last for the mug.
+pub data Bet { seat: Size, marble: Marble, place: Size, stake: Stake }
+
+// Where each marble stopped.
+pub data Stops { cork: Size, glass: Size, steel: Size }
+
+pub fn Stops.of_marble(self, marble: Marble) -> Size {
+  match marble {
+    :cork => @cork
+    :glass => @glass
+    :steel => @steel
+  }
+}
+
+// What a bet is paid if the pot can afford it.
+fn prize(bet: Bet, stops: Stops) -> Int {
+  miss = (bet.place - stops.of_marble(bet.marble)).abs()
+  if miss == 0 { exact_odds * bet.stake } else if miss == 1 { bet.stake } else { 0 }
+}
+
+spec fn owed(bet: Bet, stops: Stops) -> Int {
+  stop = match bet.marble {
+    :cork => stops.cork
+    :glass => stops.glass
+    :steel => stops.steel
+  }
+
+  if bet.place == stop {
+    4 * bet.stake
+  } else if bet.place == stop - 1 or bet.place == stop + 1 {
+    bet.stake
+  } else {
+    0
+  }
+}
+
+// Pays each prize in full if the pot covers them all. If it doesn't, they all shrink in the same
+// proportion, rounded down, so that no seat is favored.
+fn share_out(prizes: [Int], pot: Int) -> List<Int> {
+  proved require pot >= 0 and every due in prizes { due >= 0 }
+  claim result.size == prizes.size and result.sum() <= pot
+  claim every at in 0..prizes.size {
+    result[at] >= 0
+      and result[at]
+        == if prizes.sum() <= pot { prizes[at] } else { prizes[at] * pot / prizes.sum() }
+  }
+
+  total = prizes.sum()
+  if total <= pot { return copy prizes }
+
+  var shares = List<Int>()
+  for at, due in prizes {
+    invariant shares.size == at and shares.sum() * total <= prizes[..at].sum() * pot
+    invariant every i in 0..at { shares[i] >= 0 and shares[i] == prizes[i] * pot / total }
+
+    shares.push(due * pot / total)
+  }
+
+  shares
+}
+
+// `pot` is what earlier rounds carried over, and doesn't include the stakes of `bets`.
+pub type Bank {
+  pub readonly chips: List<Int>,
+  pub readonly bets: List<Bet> = [],
+  pub readonly pot: Int = 0,
+}
+  // No chip is ever made or lost, and nobody is in debt.
+  claim @chips.sum() + @bets.sum(bet => bet.stake) + @pot == starting_chips * @chips.size
+  claim @pot >= 0 and every held in @chips { held >= 0 }
+  claim every bet in @bets { bet.seat < @chips.size }
+
+pub fn Bank.new(players: Size) -> Bank {
+  claim result.chips.size == players and every held in result.chips { held == starting_chips }
+
+  Bank { chips: List.filled(players, starting_chips) }
+}
+
+pub fn Bank.can_afford(self, bet: Bet) -> Bool {
+  bet.seat < @chips.size and bet.stake <= @chips[bet.seat]
+}
+
+pub fn Bank.take_bet(edit self, bet: Bet) {
+  require @can_afford(bet)
+  claim @bets == old @bets + [bet] and @pot == old @pot and @chips.size == (old @chips).size
+  claim every seat in 0..@chips.size {
+    @chips[seat] == (old @chips)[seat] - if seat == bet.seat { bet.stake } else { 0 }
+  }
+
+  @chips[bet.seat] -= bet.stake
+  @bets.push(bet)
+}
+
+pub data Payout { bet: Bet, paid: Int }
+
+// Works out what each bet is paid, from a pot that includes their stakes.
+fn payouts_for(bets: [Bet], stops: Stops, pot: Int) -> List<Payout> {
+  proved require pot >= bets.sum(bet => bet.stake)
+  claim result.size == bets.size and result.sum(payout => payout.paid) <= pot
+  claim every at in 0..bets.size {
+    result[at].bet == bets[at] and is_fair(result[at], bets, stops, pot)
+  }
+
+  shares = share_out(bets.map(bet => prize(bet, stops)), pot)
+  List.filled_by(bets.size, at => Payout { bet: bets[at], paid: shares[at] })
+}
+
+spec fn is_fair(payout: Payout, bets: [Bet], stops: Stops, pot: Int) -> Bool {
+  due = owed(payout.bet, stops)
+  total = bets.sum(bet => owed(bet, stops))
+  payout.paid >= 0
+    and payout.paid == if total <= pot or total <= 0 { due } else { due * pot / total }
+}
+
+// No prize is more than four times its stake, so the pot covers at least a quarter of each.
+proof fn exact_bet_never_loses(payout: Payout, bets: [Bet], stops: Stops, pot: Int) {
+  require pot >= bets.sum(bet => bet.stake) and is_fair(payout, bets, stops, pot)
+  claim if payout.bet.place == stops.of_marble(payout.bet.marble) {
+    payout.paid >= payout.bet.stake
+  }
+
+  prove bets.sum(bet => owed(bet, stops)) <= 4 * bets.sum(bet => bet.stake)
+}
+
+// Pays the bets, and carries over what's left in the pot.
+pub fn Bank.settle(edit self, stops: Stops) -> List<Payout> {
+  spec whole_pot = old @pot + (old @bets).sum(bet => bet.stake)
+
+  // Payouts and the carried-over pot add up exactly to the stakes and the pot that was carried in.
+  claim result.sum(payout => payout.paid) + @pot == whole_pot
+
+  // Each bet is settled once, by the odds, and its payout goes to whoever made it.
+  claim @bets.is_empty() and result.size == (old @bets).size and @chips.size == (old @chips).size
+  claim every at in 0..result.size {
+    result[at].bet == (old @bets)[at] and is_fair(result[at], old @bets, stops, whole_pot)
+  }
+
+  claim every seat in 0..@chips.size { @chips[seat] == (old @chips)[seat] + paid_to(seat, result) }
+
+  // However short the pot is, being exactly right never loses chips.
+  claim every payout in result {
+    if payout.bet.place == stops.of_marble(payout.bet.marble) { payout.paid >= payout.bet.stake }
+  }
+
+  pot = @pot + @bets.sum(bet => bet.stake)
+  payouts = payouts_for(@bets, stops, pot)
+  prove every payout in payouts {
+    if payout.bet.place == stops.of_marble(payout.bet.marble) { payout.paid >= payout.bet.stake }
+  } by {
+    exact_bet_never_loses(payout, @bets, stops, pot)
+  }
+
+  credit(edit @chips, payouts)
+  @pot = pot - payouts.sum(payout => payout.paid)
+  @bets.clear()
+  payouts
+}
+
+spec fn paid_to(seat: Int, payouts: [Payout]) -> Int {
+  payouts.sum(payout => if payout.bet.seat == seat { payout.paid } else { 0 })
+}
+
+fn credit(edit chips: List<Int>, payouts: [Payout]) {
+  proved require every payout in payouts { payout.bet.seat < chips.size }
+  claim chips.size == (old chips).size
+  claim chips.sum() == (old chips).sum() + payouts.sum(payout => payout.paid)
+  claim every seat in 0..chips.size { chips[seat] == (old chips)[seat] + paid_to(seat, payouts) }
+
+  for payout in payouts { chips[payout.bet.seat] += payout.paid }
+}
