@@ -1,6 +1,8 @@
 // The rules of one game. It goes in steps: everyone makes one secret move, in any order, and then
 // `advance` begins the next step. Nothing here waits, or knows about connections.
-import ./pieces { Piece }
+import ./bank { Bank, Bet, Payout, Stake, Stops }
+import ./physics
+import ./pieces { Marble, Piece }
 
 pub const min_players = 3
 pub const max_players = 6
@@ -14,15 +16,30 @@ table pieces_each(players: PlayerCount) -> Size {
   else => 2
 }
 
-pub type Phase = drafting | building | built
-pub type Move = pick(Piece) | place(Piece)
-pub type Refusal = wrong_phase | already_moved | not_in_pack | not_in_hand
+pub type Phase =
+  | drafting
+  | building
+  | betting(Marble)
+  | rolling(face_up: Size)
+  | settled(payouts: List<Payout>)
+
+pub type Spot = piece(number: Int) | mug
+pub type Move = pick(Piece) | place(Piece) | bet(Marble, Spot, Stake) | pass
+
+pub type Refusal =
+  | wrong_phase
+  | already_moved
+  | not_in_pack
+  | not_in_hand
+  | no_such_spot
+  | too_few_chips
 
 // Everything here but `has_moved` is the player's secret.
 data Player {
   pack: List<Piece>,
   hand: List<Piece> = [],
   laid: List<Piece> = [],
+  sealed_bet: Bet? = none,
   has_moved: Bool = false,
 }
 
@@ -33,14 +50,16 @@ pub type Game {
   round: Size = 0,
   decks: List<List<Piece>>,
   players: List<Player>,
+  bank: Bank,
 }
   claim @players.size == @size and @decks.size == @size and @round < @size
+  claim @bank.chips.size == @size
 
 pub fn Game.new(size: PlayerCount, take decks: List<List<Piece>>) -> Game {
   require decks.size == size
 
   players = deal(size, decks[0])
-  Game { size, decks, players }
+  Game { size, decks, players, bank: Bank(size) }
 }
 
 // A pack has one more piece than anyone drafts, so that even the last pick is a choice.
@@ -56,8 +75,27 @@ fn Game.owner(self, slot: Size) -> Size { (@round + slot) % @size }
 
 fn Game.piece_at(self, slot: Size) -> Piece? { @players[@owner(slot)].laid.get(slot / @size) }
 
-pub fn Game.awaits(self, seat: Size) -> Bool {
-  @phase is :drafting | :building and not @players[seat].has_moved
+fn Game.stops(self) -> Stops {
+  track = List.filled_by(@track_size(), slot => @piece_at(slot) else panic("the track has a gap"))
+  Stops {
+    cork: physics.roll(track, :cork).stop(),
+    glass: physics.roll(track, :glass).stop(),
+    steel: physics.roll(track, :steel).stop(),
+  }
+}
+
+pub fn Game.takes_moves(self) -> Bool { @phase is :drafting | :building | :betting(_) }
+
+pub fn Game.awaits(self, seat: Size) -> Bool { @takes_moves() and not @players[seat].has_moved }
+
+pub fn Game.is_over(self) -> Bool { @phase is :settled(_) and @round == @size - 1 }
+
+fn place_of(spot: Spot, track_size: Size) -> Size {
+  match spot {
+    :mug => track_size + 1
+    :piece(number) if 1 <= number <= track_size => number
+    :piece(_) => fail Refusal.no_such_spot
+  }
 }
 
 pub fn Game.play(edit self, seat: Size, move: Move) {
@@ -70,6 +108,10 @@ pub fn Game.play(edit self, seat: Size, move: Move) {
     if other != seat { @players[other] == (old @players)[other] }
   }
 
+  // Nobody bets on a marble after seeing the others' bets on it, or once it's rolling.
+  claim if succeeds and move is :bet(marble, _, _) { @phase == :betting(marble) }
+
+  track_size = @track_size()
   edit player = @players[seat]
   if player.has_moved { fail Refusal.already_moved }
   match (@phase, move) {
@@ -81,18 +123,28 @@ pub fn Game.play(edit self, seat: Size, move: Move) {
       at = player.hand.find(piece) else fail Refusal.not_in_hand
       player.laid.push(player.hand.remove(at))
     }
+    (:betting(open), :bet(marble, spot, stake)) if marble == open => {
+      bet = Bet { seat, marble, place: place_of(spot, track_size), stake }
+      if not @bank.can_afford(bet) { fail Refusal.too_few_chips }
+      player.sealed_bet = bet
+    }
+    (:betting(_), :pass) => {}
     else => fail Refusal.wrong_phase
   }
 
   player.has_moved = true
 }
 
-// Ends this step, and moves for anyone who hasn't.
+// Ends this step. Anyone who hasn't moved picks or places their first piece, or doesn't bet.
 pub fn Game.advance(edit self) {
+  require not @is_over()
+
   match @phase {
     :drafting => @finish_pick()
     :building => @finish_placing()
-    :built => {}
+    :betting(marble) => @finish_betting(marble)
+    :rolling(face_up) => @roll_on(face_up)
+    :settled(_) => @begin_next_round()
   }
 
   for edit player in @players { player.has_moved = false }
@@ -117,5 +169,36 @@ fn Game.finish_placing(edit self) {
     if not player.has_moved { player.laid.push(player.hand.remove(0)) }
   }
 
-  if @players[0].laid.size == pieces_each(@size) { @phase = :built }
+  if @players[0].laid.size == pieces_each(@size) { @phase = :betting(:cork) }
+}
+
+// Stakes only leave the players' chips now, since a change in those would give a sealed bet away.
+fn Game.finish_betting(edit self, marble: Marble) {
+  for edit player in @players {
+    if player.sealed_bet.take() is some(bet) { @bank.take_bet(bet) }
+  }
+
+  @phase = match marble {
+    :cork => :betting(:glass)
+    :glass => :betting(:steel)
+    :steel => :rolling(0)
+  }
+}
+
+// Turns over the next piece, or settles the bets if no marble is left to reach one.
+fn Game.roll_on(edit self, face_up: Size) {
+  stops = @stops()
+  if face_up < @track_size() and Marble.all.any(marble => stops.of_marble(marble) > face_up) {
+    @phase = :rolling(face_up + 1)
+  } else {
+    @phase = :settled(@bank.settle(stops))
+  }
+}
+
+fn Game.begin_next_round(edit self) {
+  require @round + 1 < @size
+
+  @round += 1
+  @players = deal(@size, @decks[@round])
+  @phase = :drafting
 }
