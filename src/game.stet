@@ -202,3 +202,78 @@ fn Game.begin_next_round(edit self) {
   @players = deal(@size, @decks[@round])
   @phase = :drafting
 }
+
+// `piece` is none if it's face down to the viewer, or hasn't been laid yet.
+pub data Slot { owner: Size, piece: Piece? }
+
+// All that one player may know. Other modules can only learn about the pieces from this.
+pub data View {
+  seat: Size,
+  round: Size,
+  phase: Phase,
+  pack: List<Piece>,
+  hand: List<Piece>,
+  sealed_bet: Bet?,
+  track: List<Slot>,
+  is_awaited: List<Bool>,  // for each seat
+  bank: Bank,
+}
+
+fn Game.is_face_up(self, slot: Size) -> Bool {
+  match @phase {
+    :drafting | :building | :betting(_) => false
+    :rolling(face_up) => slot < face_up
+    :settled(_) => true
+  }
+}
+
+fn Game.slot_seen_by(self, seat: Size, slot: Size) -> Slot {
+  owner = @owner(slot)
+  Slot { owner, piece: if owner == seat or @is_face_up(slot) { @piece_at(slot) } else { none } }
+}
+
+pub fn Game.view(self, seat: Size) -> View {
+  require seat < @size
+
+  // A player sees their own pieces, and another's once the reveal has reached it and not before.
+  claim result.track.size == @track_size()
+  claim every slot in 0..@track_size() {
+    is_shown = @owner(slot) == seat or is_revealed(@phase, slot)
+    result.track[slot].piece == if is_shown { @piece_at(slot) } else { none }
+  }
+
+  player = @players[seat]
+  View {
+    seat,
+    round: @round,
+    phase: @phase,
+    pack: player.pack,
+    hand: player.hand,
+    sealed_bet: player.sealed_bet,
+    track: List.filled_by(@track_size(), slot => @slot_seen_by(seat, slot)),
+    is_awaited: List.filled_by(@size, other => @awaits(other)),
+    bank: @bank,
+  }
+}
+
+spec fn is_revealed(phase: Phase, slot: Int) -> Bool {
+  phase is :settled(_) or (phase is :rolling(face_up) and slot < face_up)
+}
+
+// Two games that differ only in their decks and in other players' secrets look exactly the same.
+pub proof fn view_keeps_secrets(a: Game, b: Game, seat: Size) {
+  require a.size == b.size
+    and a.round == b.round
+    and a.phase == b.phase
+    and identical(a.bank, b.bank)
+  require seat < a.size and a.players[seat] == b.players[seat]
+  require every other in 0..a.size { a.players[other].has_moved == b.players[other].has_moved }
+  require every slot in 0..a.track_size() {
+    if is_revealed(a.phase, slot) { a.piece_at(slot) == b.piece_at(slot) }
+  }
+
+  claim a.view(seat) == b.view(seat)
+
+  prove every slot in 0..a.track_size() { a.slot_seen_by(seat, slot) == b.slot_seen_by(seat, slot) }
+  prove every other in 0..a.size { a.awaits(other) == b.awaits(other) }
+}

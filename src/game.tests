@@ -1,3 +1,5 @@
+import random
+
 // A game whose decks are in the order of the table of pieces.
 pub fn unshuffled(size: PlayerCount) -> Game { Game(size, List.filled(size, copy Piece.all[..])) }
 
@@ -105,4 +107,76 @@ test "a game ends when everyone has laid the first piece once" {
 
   expect leaders == List.filled_by(size, seat => seat)
   expect game.bank.chips.all(held => held == 60)
+}
+
+test "a player sees their own pieces, and then the others' as they're turned over" {
+  var game = ready_to_bet()
+  expect game.view(1).track.map(slot => slot.piece is not none)
+    == List.filled_by(12, at => at % 3 == 1)
+  game.advance_to(:rolling(1))
+  expect game.view(1).track[..3].map(slot => slot.piece is not none) == [true, true, false]
+}
+
+// Makes a legal move from what the player can see.
+fn random_move(view: View, edit rng: random.Rng) -> Move {
+  match view.phase {
+    :drafting => :pick(rng.choice(view.pack) else panic("an empty pack"))
+    :building => :place(rng.choice(view.hand) else panic("an empty hand"))
+    :betting(marble) => {
+      stake = Stake.of(rng.below(1 + min(10, view.bank.chips[view.seat]))) else return :pass
+      number = rng.below(view.track.size + 1)
+      :bet(marble, if number == 0 { :mug } else { :piece(number) }, stake)
+    }
+    :rolling(_) | :settled(_) => panic("no move is awaited")
+  }
+}
+
+// Works out the payouts as a player could, from README.md and the track on the table.
+fn expected_payouts(view: View, bets: [Bet], carried: Int) -> List<Payout> {
+  track = view.track.filter_map(slot => slot.piece)
+  prizes = bets.map(bet => match bet.place - physics.roll(track, bet.marble).stop() {
+    0 => 4 * bet.stake
+    -1 | 1 => 1 * bet.stake
+    else => 0
+  })
+
+  pot = carried + bets.sum(bet => bet.stake)
+  List.filled_by(bets.size, at => {
+    due = prizes[at]
+    Payout { bet: bets[at], paid: if prizes.sum() > pot { due * pot / prizes.sum() } else { due } }
+  })
+}
+
+test "in any game, the bets that were made are settled on the pieces that were laid" (
+  size: PlayerCount,
+  seed: u32,
+) {
+  var rng = random.new(seed), bets = List<Bet>(), placed = List<(Size, Piece)>(), carried = 0
+  var game = Game(size, List.filled_by(size, _ => rng.sample(Piece.all, Piece.all.size)))
+  while not game.is_over() {
+    for seat in 0..size {
+      // Now and then, a player runs out of time.
+      if not game.awaits(seat) or rng.chance(0.1) { continue }
+      move = random_move(game.view(seat), edit rng)
+      game.play(seat, move)
+      if move is :place(piece) { placed.push((seat, piece)) }
+      if move is :bet(marble, spot, stake) {
+        place = if spot is :piece(number) { number } else { game.track_size() + 1 }
+        bets.push(Bet { seat, marble, place, stake })
+      }
+    }
+
+    game.advance()
+    view = game.view(0)
+    if view.phase is :settled(payouts) {
+      expect Set.of(view.track.filter_map(slot => slot.piece)).size == view.track.size
+      expect placed.all(((owner, piece)) => view.track.has(Slot { owner, piece }))
+      expect payouts == expected_payouts(view, bets, carried)
+      carried = view.bank.pot
+      bets.clear()
+      placed.clear()
+    }
+  }
+
+  expect game.bank.chips.sum() + carried == 60 * size
 }
