@@ -3,7 +3,7 @@ import ./pieces { Marble, Piece }
 
 const heading = "  piece     what it is             drop  entry speed  friction cork/glass/steel\n"
 
-fn entry_speeds(piece: Piece) -> Text {
+pub fn entry_speeds(piece: Piece) -> Text {
   if piece.fastest is some(fastest) {
     "{piece.slowest} to {fastest}"
   } else if piece.slowest > 1 {

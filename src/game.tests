@@ -1,7 +1,7 @@
 import random
 
 // A game whose decks are in the order of the table of pieces.
-pub fn unshuffled(size: PlayerCount) -> Game { Game(size, List.filled(size, copy Piece.all[..])) }
+fn unshuffled(size: PlayerCount) -> Game { Game(size, List.filled(size, copy Piece.all[..])) }
 
 fn Game.advance_to(edit self, phase: Phase) {
   while @phase != phase { @advance() }

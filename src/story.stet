@@ -1,0 +1,190 @@
+// Puts a game into words for one player. It's only given that player's View, so it has no secrets
+// to let slip. `names` has a name for each seat.
+import ./bank { Bet, Payout }
+import ./cards
+import ./game { View }
+import ./physics { Failure, Run }
+import ./pieces { Kind, Marble, Piece }
+
+// What a player is told as a step begins.
+pub fn news(view: View, names: [Text]) -> Text {
+  match view.phase {
+    :drafting if view.hand.is_empty() => {
+      "\n=== {round_title(view, names)} ===\n{chips(view, names)}{draft(view)}"
+    }
+    :drafting => "\n{draft(view)}"
+    :building => "\n{build(view)}"
+    :betting(:cork) => {
+      own = cards.list(view.track.filter_map(slot => slot.piece))
+      "\nThe track is built.\n{track(view, names)}You laid:\n{own}{ask_for_bet(view, :cork)}"
+    }
+    :betting(:glass) => "\n{bets_on(view, :cork, names)}{ask_for_bet(view, :glass)}"
+    :betting(:steel) => "\n{bets_on(view, :glass, names)}{ask_for_bet(view, :steel)}"
+    :rolling(0) => {
+      "\n{bets_on(view, :steel, names)}\n"
+        + "The marbles leave the chute at speed {physics.launch.speed}...\n"
+    }
+    :rolling(face_up) => reveal_piece(view, face_up, names)
+    :settled(payouts) => "\n{track(view, names)}{settlement(view, payouts, names)}"
+  }
+}
+
+// Everything that a player can see, for one who has lost their place.
+pub fn overview(view: View, names: [Text]) -> Text {
+  var text = "{round_title(view, names)}\n{chips(view, names)}{track(view, names)}"
+  for marble in Marble.all {
+    if view.bank.bets.any(bet => bet.marble == marble) { text.add(bets_on(view, marble, names)) }
+  }
+
+  if view.sealed_bet is some(bet) { text.add("Your sealed bet: {wager(view, bet)}.\n") }
+  if view.is_awaited[view.seat] {
+    if view.phase is :betting(marble) { return text + ask_for_bet(view, marble) }
+    return text + if view.phase is :drafting { draft(view) } else { build(view) }
+  }
+
+  awaited = names_where(names, seat => view.is_awaited[seat])
+  if awaited.is_empty() { text } else { "{text}{hand(view)}Waiting for {awaited.join(", ")}.\n" }
+}
+
+fn names_where(names: [Text], is_wanted: fn(Size) -> Bool) -> List<Text> {
+  var wanted = List<Text>()
+  for seat, name in names {
+    if is_wanted(seat) { wanted.push(name) }
+  }
+
+  wanted
+}
+
+fn round_title(view: View, names: [Text]) -> Text { "Round {view.round + 1} of {names.size}" }
+
+fn chips(view: View, names: [Text]) -> Text {
+  held = List.filled_by(names.size, seat => "{names[seat]} {view.bank.chips[seat]}")
+  "Chips: {held.join(", ")}. Carried-over pot: {view.bank.pot}.\n"
+}
+
+fn hand(view: View) -> Text {
+  if view.hand.is_empty() { return "" }
+  "Your hand: {view.hand.map(piece => piece.name).join(", ")}.\n"
+}
+
+// The numbers of the player's own places in the track that are still empty.
+fn gaps(view: View) -> List<Int> {
+  var numbers = List<Int>()
+  for at, slot in view.track {
+    if slot.owner == view.seat and slot.piece is none { numbers.push(at + 1) }
+  }
+
+  numbers
+}
+
+fn draft(view: View) -> Text {
+  numbers = gaps(view).map(number => "{number}").join(", ")
+  "{hand(view)}You will lay pieces {numbers} of {view.track.size}. This pack has:\n"
+    + "{cards.list(view.pack)}Your move: pick PIECE\n"
+}
+
+fn build(view: View) -> Text {
+  "Choose piece {gaps(view)[0]} of {view.track.size} from your hand:\n"
+    + "{cards.list(view.hand)}Your move: place PIECE\n"
+}
+
+fn ask_for_bet(view: View, marble: Marble) -> Text {
+  most = min(bank.max_stake, view.bank.chips[view.seat])
+  if most == 0 {
+    return "You have no chips to bet on {marble.name}.\nYour move: pass\n"
+  }
+
+  "Where will {marble.name} stop? SPOT is 1 to {view.track.size} or mug, and CHIPS is 1 to {most}.\n"
+    + "Your move: bet {marble.name} SPOT CHIPS, or pass\n"
+}
+
+fn wager(view: View, bet: Bet) -> Text {
+  spot = if bet.place > view.track.size { "the mug" } else { "piece {bet.place}" }
+  "{bet.stake} on {bet.marble.name} to stop at {spot}"
+}
+
+fn bets_on(view: View, marble: Marble, names: [Text]) -> Text {
+  bets = view.bank.bets.filter(bet => bet.marble == marble)
+  if bets.is_empty() { return "Nobody bets on {marble.name}.\n" }
+  bets.map(bet => "{names[bet.seat]} bets {wager(view, bet)}.\n").join("")
+}
+
+fn roll_face_up(view: View, face_up: Size, marble: Marble) -> Run {
+  shown = view.track[..face_up].map(slot => slot.piece else panic("it should be face up"))
+  physics.roll(shown, marble)
+}
+
+// Once the bets are settled, this points to the marbles that lie at a place.
+fn marker(view: View, place: Int) -> Text {
+  if view.phase is not :settled(_) { return "" }
+  here = Marble.all.filter(marble => roll_face_up(view, view.track.size, marble).stop() == place)
+  if here.is_empty() { "" } else { " <- {here.map(marble => marble.name).join(", ")}" }
+}
+
+fn track(view: View, names: [Text]) -> Text {
+  width = names.map(name => name.size).max() else panic("a game has players")
+  var text = ""
+  for at, slot in view.track {
+    title = if slot.piece is some(piece) { piece.title } else { "?" }
+    number = "{at + 1}".pad_start(5)
+    text.add("{number}  {names[slot.owner].pad_end(width)}  {title}{marker(view, at + 1)}\n")
+  }
+
+  "{text}  mug{marker(view, view.track.size + 1)}\n"
+}
+
+table mishap(kind: Kind, failure: Failure) -> Str {
+  :ramp          | :too_slow => "trickles to a halt"
+  :funnel        | :too_slow => "sticks in the spout"
+  :loop_the_loop | :too_slow => "drops off the top of the loop"
+  :jump          | :too_slow => "falls short"
+  :jump          | :too_fast => "sails clean over the landing"
+  _              | :too_fast => "shoots over the rim"
+}
+
+// Tells how the marbles that were still rolling fare on the piece with this number.
+fn reveal_piece(view: View, number: Size, names: [Text]) -> Text {
+  slot = view.track[number - 1]
+  piece = slot.piece else panic("it should be face up")
+  about = "{piece.title} (entry speed: {cards.entry_speeds(piece)})"
+  var text = "\nPiece {number}, from {names[slot.owner]}: {about}\n"
+  for marble in Marble.all {
+    run = roll_face_up(view, number, marble)
+    if run.stop() >= number {
+      text.add("  {marble.name.pad_end(6)}{fate(run, number, piece)}\n")
+    }
+  }
+
+  text
+}
+
+fn fate(run: Run, number: Size, piece: Piece) -> Text {
+  entry = run.entries[number - 1]
+  if run.failure is some(failure) {
+    why = if failure is :too_fast { "TOO FAST" } else { "TOO SLOW" }
+    return "speed {entry.speed} is {why}: it {mishap(piece.kind, failure)}"
+  }
+
+  exit = run.entries[number]
+  change = "speed {entry.speed} -> {exit.speed}, height {exit.height}"
+  "{change.pad_end(27)}{"=".repeat(exit.speed)}o"
+}
+
+fn settlement(view: View, payouts: [Payout], names: [Text]) -> Text {
+  var text = ""
+  for payout in payouts {
+    outcome = if payout.paid == 0 { "gets nothing" } else { "is paid {payout.paid}" }
+    text.add("{names[payout.bet.seat]} bet {wager(view, payout.bet)}, and {outcome}.\n")
+  }
+
+  staked = payouts.sum(payout => payout.bet.stake)
+  paid = payouts.sum(payout => payout.paid)
+  "{text}Staked {staked}, paid {paid}.\n{chips(view, names)}"
+}
+
+pub fn final_score(view: View, names: [Text]) -> Text {
+  best = view.bank.chips.max() else panic("a game has players")
+  winners = names_where(names, seat => view.bank.chips[seat] == best)
+  verb = if winners.size == 1 { "wins" } else { "share the win" }
+  "\nGame over: {winners.join(", ")} {verb} with {best.with_noun("chip", "chips")}!\n"
+}

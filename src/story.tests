@@ -1,0 +1,97 @@
+import ./game { Game, Phase }
+
+const names: List<Text> = ["ann", "bob", "cleo"]
+
+// If nobody moves, this game's track begins with a whisk, a bagel and a spoon.
+fn new_game() -> Game {
+  var deck = copy Piece.all[..]
+  deck.swap(0, 16)
+  deck.swap(6, 15)
+  deck.swap(12, 19)
+  Game(3, List.filled(3, deck))
+}
+
+fn advance_to(edit game: Game, phase: Phase) {
+  while game.phase != phase { game.advance() }
+}
+
+test "a round begins with the chips, the player's places and a pack" {
+  lines = news(new_game().view(1), names).lines().map(line => Text(line))
+  expect lines[1] == "=== Round 1 of 3 ==="
+  expect lines[2] == "Chips: ann 60, bob 60, cleo 60. Carried-over pot: 0."
+  expect lines[3] == "You will lay pieces 2, 5, 8, 11 of 12. This pack has:"
+  expect lines[5].starts_with("  bagel ")
+  expect lines[11] == "Your move: pick PIECE"
+}
+
+test "the reveal tells of each marble until it stops" {
+  var game = new_game()
+  advance_to(edit game, :rolling(2))
+  expect news(game.view(0), names) == """
+
+    Piece 2, from bob: bagel loop (entry speed: 7 or more)
+      cork  speed 6 is TOO SLOW: it drops off the top of the loop
+      glass speed 8 -> 6, height 25    ======o
+      steel speed 9 -> 6, height 25    ======o
+
+    """
+
+  game.advance()
+  expect news(game.view(0), names) == """
+
+    Piece 3, from cleo: wooden-spoon jump (entry speed: 7 to 16)
+      glass speed 6 is TOO SLOW: it falls short
+      steel speed 6 is TOO SLOW: it falls short
+
+    """
+}
+
+test "the settlement shows where the marbles lie, and what each bet is paid" {
+  var game = new_game()
+  advance_to(edit game, :betting(:cork))
+  game.play(0, :bet(:cork, :piece(2), 2))
+  game.play(2, :bet(:cork, :mug, 9))
+  advance_to(edit game, :rolling(3))
+  game.advance()
+
+  text = news(game.view(1), names)
+  expect text.contains("    2  bob   bagel loop <- cork\n")
+  expect text.contains("    3  cleo  wooden-spoon jump <- glass, steel\n")
+  expect text.ends_with("""
+      mug
+    ann bet 2 on cork to stop at piece 2, and is paid 8.
+    cleo bet 9 on cork to stop at the mug, and gets nothing.
+    Staked 11, paid 8.
+    Chips: ann 66, bob 60, cleo 51. Carried-over pot: 3.
+
+    """)
+  expect final_score(game.view(1), names) == "\nGame over: ann wins with 66 chips!\n"
+}
+
+test "an overview shows a sealed bet only to its owner, and says whose move it is" {
+  var game = new_game()
+  advance_to(edit game, :betting(:glass))
+  game.play(0, :bet(:glass, :piece(4), 7))
+  own = overview(game.view(0), names)
+  expect own.contains("Your sealed bet: 7 on glass to stop at piece 4.\n")
+  expect own.ends_with("Waiting for bob, cleo.\n")
+
+  other = overview(game.view(1), names)
+  expect not other.contains("7 on glass")
+  expect other.ends_with("Your move: bet glass SPOT CHIPS, or pass\n")
+}
+
+test "every step of a game can be told to every player, and a tie is shared" {
+  var game = new_game()
+  while not game.is_over() {
+    game.advance()
+    for seat in 0..3 {
+      view = game.view(seat)
+      expect news(view, names).contains("Your move") == game.awaits(seat)
+      expect overview(view, names).contains("Your move") == game.awaits(seat)
+    }
+  }
+
+  expect final_score(game.view(0), names)
+    == "\nGame over: ann, bob, cleo share the win with 60 chips!\n"
+}
