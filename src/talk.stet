@@ -1,25 +1,85 @@
 // Handles one connection: it reads each line, and sends what the player is told.
 import net
+import shared_state { Tx }
 import tasks
 import server/listener
 import ./cards
+import ./command { Command }
+import ./kitchen { Kitchen, Shared }
+import ./party { ClientId }
 import ./pieces { Piece }
 
 const max_line_size = 256
+const welcome = "Welcome to Kitchen Marble Run! Type join TABLE NAME to sit down, or help.\n"
 
 pub const options: listener.Options = listener.Options {
   idle_timeout: 30m,
   shutdown_timeout: 4s,
   files_per_connection: 0,
+  memory_per_connection: 2 * kitchen.max_outbox_size,
   limits: tasks.Limits { cpu: :per_slice(10s), memory: 2 << 20 },
 }
 
+// However a connection ends, even in a panic, its Guest is dropped, and that runs the cleanup.
+unique type Guest { client: ClientId } cleanup disconnect(client)
+
+fn disconnect(client: ClientId) {
+  shared_state.change(Shared, (state, tx) => state.disconnect(edit tx, client))
+}
+
 pub fn handle_connection(edit connection: listener.Connection) {
+  guest = Guest { client: shared_state.change(Shared, (state, _) => state.connect()) }
+  connection.send(welcome)
   loop {
+    outbox = shared_state.change(Shared, (state, _) => state.take_outbox(guest.client))
+    connection.send(outbox.text)
+    if outbox.is_last { return }
+
     connection.mark_idle()
-    line = connection.read_line(max_line_size)
-    connection.send(if line == "pieces" { cards.list(Piece.all) } else { "Sorry: try pieces.\n" })
+    line = connection.read_line_or(
+      max_line_size,
+      kitchen.output_added_for(guest.client),
+      () => shared_state.read(Shared, state => state.has_output(guest.client)),
+    ) else continue
+
+    handle_line(guest.client, line)
   }
+}
+
+fn handle_line(client: ClientId, line: [u8]) {
+  {
+    order = command.parse(line) else return
+    shared_state.change(Shared, (state, tx) => run(edit state, edit tx, client, order))
+  } catch e {
+    why = match e {
+      command.Mistake(mistake) => mistake.explain()
+      kitchen.Refusal(refusal) => explain_kitchen(refusal)
+      party.Refusal(refusal) => explain_party(refusal)
+    }
+
+    shared_state.change(Shared, (state, tx) => state.tell(edit tx, client, "Sorry: {why}\n"))
+  }
+}
+
+fn run(edit state: Kitchen, edit tx: Tx, client: ClientId, order: Command) {
+  match order {
+    :help => state.tell(edit tx, client, command.help)
+    :pieces => state.tell(edit tx, client, cards.list(Piece.all))
+    :quit => state.say_goodbye(edit tx, client)
+    :join(table_name, name) => state.join(edit tx, client, table_name, name)
+    :leave => state.leave(edit tx, client)
+    :look => state.at_own_table(edit tx, client, (party, mail) => party.look(edit mail, client))
+  }
+}
+
+table explain_kitchen(refusal: kitchen.Refusal) -> Str {
+  :not_seated     => "you aren't at a table. Type join TABLE NAME."
+  :already_seated => "you're already at a table. Type leave first."
+}
+
+table explain_party(refusal: party.Refusal) -> Str {
+  :table_full => "that table is full."
+  :name_taken => "someone at that table has that name."
 }
 
 // The listener calls this whenever a connection ends, unless handle_connection returned normally.

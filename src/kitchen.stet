@@ -1,0 +1,108 @@
+// The state that all connections share: the tables, and an outbox for each client. A change runs on
+// a draft, so if it's refused or panics, nothing has changed and nobody has been told anything.
+import shared_state { SharedState, Table, Tx, Visitor }
+import tasks
+import ./command { Name }
+import ./party { ClientId, Notice, Party }
+
+pub const max_outbox_size = 64 << 10  // A client that falls further behind is disconnected.
+const output_added = tasks.Notify.new()
+
+pub shared port Shared = SharedState<Kitchen>
+
+// What a client has yet to be sent. If `is_last` is set, its connection ends after that.
+pub data Outbox { text: Text = "", is_last: Bool = false }
+
+data Client { outbox: Outbox = Outbox {}, table_name: Name? = none }
+
+pub type Refusal = not_seated | already_seated
+
+pub type Kitchen {
+  clients: Table<ClientId, Client> = Table(),
+  parties: Table<Name, Party> = Table(),
+  clients_so_far: Int = 0,
+}
+
+fn Kitchen.visit_tables(edit self, edit visitor: Visitor) {
+  @clients.visit(edit visitor)
+  @parties.visit(edit visitor)
+}
+
+pub fn new() -> SharedState<Kitchen> { shared_state.new(Kitchen {}, Kitchen.visit_tables) }
+
+pub fn output_added_for(client: ClientId) -> tasks.Notify { output_added.derive(Int(client)) }
+
+pub fn Kitchen.connect(edit self) -> ClientId {
+  @clients_so_far += 1
+  client = ClientId(@clients_so_far)
+  @clients.put(client, Client {})
+  client
+}
+
+pub fn Kitchen.disconnect(edit self, edit tx: Tx, client: ClientId) {
+  if @clients.at(client).table_name is some(table_name) { @unseat(edit tx, client, table_name) }
+  @clients.remove(client)
+}
+
+pub fn Kitchen.tell(edit self, edit tx: Tx, client: ClientId, text: Str) {
+  edit outbox = @clients.at_to_edit(client).outbox
+  if outbox.is_last { return }
+  outbox.is_last = outbox.text.size + text.size > max_outbox_size
+  outbox.text.add(if outbox.is_last { "You fell too far behind. Goodbye.\n" } else { text })
+  tx.wake_all(output_added_for(client))
+}
+
+pub fn Kitchen.say_goodbye(edit self, edit tx: Tx, client: ClientId) {
+  @tell(edit tx, client, "Goodbye.\n")
+  @clients.at_to_edit(client).outbox.is_last = true
+}
+
+pub fn Kitchen.has_output(self, client: ClientId) -> Bool { @clients.at(client).outbox.text != "" }
+
+pub fn Kitchen.take_outbox(edit self, client: ClientId) -> Outbox {
+  replace(edit @clients.at_to_edit(client).outbox, Outbox {})
+}
+
+// Every change to a party comes through here, which delivers its mail and clears an empty table.
+fn Kitchen.change_party<E>(
+  edit self,
+  edit tx: Tx,
+  table_name: Name,
+  change: fn(edit Party, edit List<Notice>) fails E,
+) fails E {
+  var mail = List<Notice>()
+  change(edit @parties.at_to_edit(table_name), edit mail)
+  if @parties.at(table_name).is_finished() { @parties.remove(table_name) }
+  for notice in mail { @tell(edit tx, notice.to, notice.text) }
+}
+
+fn Kitchen.table_of(self, client: ClientId) -> Name {
+  @clients.at(client).table_name else fail Refusal.not_seated
+}
+
+// Changes the party that the client is sitting with.
+pub fn Kitchen.at_own_table<E>(
+  edit self,
+  edit tx: Tx,
+  client: ClientId,
+  change: fn(edit Party, edit List<Notice>) fails E,
+) fails E | Refusal {
+  @change_party(edit tx, @table_of(client), change)
+}
+
+pub fn Kitchen.join(edit self, edit tx: Tx, client: ClientId, table_name: Name, name: Name) {
+  if @clients.at(client).table_name is not none { fail Refusal.already_seated }
+  if not @parties.has(table_name) { @parties.put(table_name, Party()) }
+  @change_party(edit tx, table_name, (party, mail) => party.join(edit mail, client, name))
+  @clients.at_to_edit(client).table_name = table_name
+}
+
+pub fn Kitchen.leave(edit self, edit tx: Tx, client: ClientId) {
+  @unseat(edit tx, client, @table_of(client))
+  @tell(edit tx, client, "You leave the table.\n")
+}
+
+fn Kitchen.unseat(edit self, edit tx: Tx, client: ClientId, table_name: Name) {
+  @clients.at_to_edit(client).table_name = none
+  @change_party(edit tx, table_name, (party, mail) => party.leave(edit mail, client))
+}
