@@ -1,24 +1,43 @@
 // Reads the lines that players type.
+import ./bank { Stake }
+import ./game { Move, Spot }
+import ./pieces { Marble, Piece }
 
 // Other players see a name, so it can't hold anything that would pass for a message or upset a
 // terminal.
 pub type Name = Text
   where 1 <= it.size <= 16 and it.bytes.all(c => c is 'a'..='z' | '0'..='9' | '-')
 
-pub type Command = help | pieces | quit | join(table_name: Name, name: Name) | leave | look
+pub type Command =
+  | help
+  | pieces
+  | quit
+  | join(table_name: Name, name: Name)
+  | leave
+  | look
+  | start
+  | play(Move)
 
-pub type Mistake = unknown_command | bad_name
+pub type Mistake = unknown_command | bad_name | bad_piece | bad_bet | bad_stake
 
-pub fn Mistake.explain(self) -> Str {
+pub fn Mistake.explain(self) -> Text {
   match self {
     :unknown_command => "that isn't a command. Type help to list them."
     :bad_name => "a name has 1 to 16 letters (a to z), digits or hyphens."
+    :bad_piece => "name one piece, by the first word on its line."
+    :bad_bet => "a bet looks like bet cork 4 10, or bet steel mug 2."
+    :bad_stake => "a stake is 1 to {bank.max_stake} chips."
   }
 }
 
 pub const help = """
   Commands:
     join TABLE NAME        sit at a table, which is set up if it's new
+    start                  begin a game, with 3 to 6 players
+    pick PIECE             draft a piece from the pack
+    place PIECE            lay a piece from your hand face down
+    bet MARBLE SPOT CHIPS  bet on where a marble stops, as in: bet cork 4 10
+    pass                   make no bet on this marble
     look                   show all that you can see
     pieces                 list every piece
     leave                  get up from the table
@@ -37,12 +56,38 @@ pub fn parse(line: [u8]) -> Command? fails Mistake {
     ["join", table_name, name] => :join(parse_name(table_name), parse_name(name))
     ["leave"] => :leave
     ["look"] => :look
+    ["start"] => :start
+    ["pick", piece] => :play(:pick(parse_piece(piece)))
+    ["place", piece] => :play(:place(parse_piece(piece)))
+    ["pick", ..] | ["place", ..] => fail Mistake.bad_piece
+    ["bet", marble, spot, stake] => :play(parse_bet(marble, spot, stake))
+    ["bet", ..] => fail Mistake.bad_bet
+    ["pass"] => :play(:pass)
     else => fail Mistake.unknown_command
   }
 }
 
 fn parse_name(word: Str) -> Name { Name.of(word) else fail Mistake.bad_name }
 
+fn parse_piece(word: Str) -> Piece { Piece.from_name(word) else fail Mistake.bad_piece }
+
+fn parse_spot(word: Str) -> Spot {
+  if word == "mug" { :mug } else { :piece(word.to_int() else fail Mistake.bad_bet) }
+}
+
+fn parse_bet(marble_word: Str, spot_word: Str, stake_word: Str) -> Move {
+  marble = Marble.from_name(marble_word) else fail Mistake.bad_bet
+  spot = parse_spot(spot_word)
+  chips = stake_word.to_int() else fail Mistake.bad_stake
+  :bet(marble, spot, Stake.of(chips) else fail Mistake.bad_stake)
+}
+
+expect parse("pick wok") == :play(:pick(:wok))
+expect parse("place wok loop") fails :bad_piece
+expect parse("bet steel mug 10") == :play(:bet(:steel, :mug, 10))
+expect parse("bet cork 4 1") == :play(:bet(:cork, :piece(4), 1))
+expect parse("bet 4 1") fails :bad_bet
+expect parse("bet cork 4 {each("0", "-1", "11", "all", "99999999999999999999")}") fails :bad_stake
 expect parse("  JOIN\tOak  Ann-2 ") == :join("oak", "ann-2")
 expect parse(" ") is none
 expect parse("join oak") fails :unknown_command

@@ -3,9 +3,10 @@
 import shared_state { SharedState, Table, Tx, Visitor }
 import tasks
 import ./command { Name }
-import ./party { ClientId, Notice, Party }
+import ./party { ClientId, Notice, Pace, Party }
 
 pub const max_outbox_size = 64 << 10  // A client that falls further behind is disconnected.
+const tick = 100ms
 const output_added = tasks.Notify.new()
 
 pub shared port Shared = SharedState<Kitchen>
@@ -18,6 +19,7 @@ data Client { outbox: Outbox = Outbox {}, table_name: Name? = none }
 pub type Refusal = not_seated | already_seated
 
 pub type Kitchen {
+  pace: Pace,
   clients: Table<ClientId, Client> = Table(),
   parties: Table<Name, Party> = Table(),
   clients_so_far: Int = 0,
@@ -28,7 +30,9 @@ fn Kitchen.visit_tables(edit self, edit visitor: Visitor) {
   @parties.visit(edit visitor)
 }
 
-pub fn new() -> SharedState<Kitchen> { shared_state.new(Kitchen {}, Kitchen.visit_tables) }
+pub fn new(pace: Pace) -> SharedState<Kitchen> {
+  shared_state.new(Kitchen { pace }, Kitchen.visit_tables)
+}
 
 pub fn output_added_for(client: ClientId) -> tasks.Notify { output_added.derive(Int(client)) }
 
@@ -92,7 +96,7 @@ pub fn Kitchen.at_own_table<E>(
 
 pub fn Kitchen.join(edit self, edit tx: Tx, client: ClientId, table_name: Name, name: Name) {
   if @clients.at(client).table_name is not none { fail Refusal.already_seated }
-  if not @parties.has(table_name) { @parties.put(table_name, Party()) }
+  if not @parties.has(table_name) { @parties.put(table_name, Party(@pace)) }
   @change_party(edit tx, table_name, (party, mail) => party.join(edit mail, client, name))
   @clients.at_to_edit(client).table_name = table_name
 }
@@ -105,4 +109,37 @@ pub fn Kitchen.leave(edit self, edit tx: Tx, client: ClientId) {
 fn Kitchen.unseat(edit self, edit tx: Tx, client: ClientId, table_name: Name) {
   @clients.at_to_edit(client).table_name = none
   @change_party(edit tx, table_name, (party, mail) => party.leave(edit mail, client))
+}
+
+// Moves each game on when its deadline passes, until the server stops.
+pub fn keep_time() {
+  while tasks.sleep(tick) is :woke {
+    now = Clock.monotonic()
+    for table_name in shared_state.read(Shared, state => state.tables_due(now)) {
+      // A bug in one game mustn't stop the server, or be hit again at every tick.
+      tasks.isolated(() => keep_time_at(table_name)) catch why {
+        if tasks.is_canceled() { return }
+        Log.line("calling off a game: {why}")
+        call_off(table_name)
+      }
+    }
+  }
+}
+
+fn Kitchen.tables_due(self, now: MonotonicTime) -> List<Name> {
+  @parties.keys_where((_, party) => party.is_due(now))
+}
+
+fn keep_time_at(table_name: Name) {
+  shared_state.change(Shared, (state, tx) => {
+    if not state.parties.has(table_name) { return }
+    state.change_party(edit tx, table_name, (party, mail) => party.keep_time(edit mail))
+  })
+}
+
+fn call_off(table_name: Name) {
+  shared_state.change(Shared, (state, tx) => {
+    if not state.parties.has(table_name) { return }
+    state.change_party(edit tx, table_name, (party, mail) => party.call_off(edit mail))
+  })
 }

@@ -1,6 +1,6 @@
 // These tests run the real main on a simulated network and clock.
 import tasks
-import server/scenarios { checkpoint, close, send_sigterm, write_bytes }
+import server/scenarios { checkpoint, close, send_sigterm, wait, write_bytes }
 
 fn with_server(scenario: fn()) {
   scenarios.run(main, settings: ["--listen", "127.0.0.1:8090"], scenario)
@@ -55,14 +55,14 @@ test "players at a table see each other come and go, and other tables don't" wit
     sit(["ann", "bob", "cleo"])
     sit(["dan"], "elm")
     expect send("bob", "leave\n") == "You leave the table.\n"
-    expect receive("ann") == "bob leaves. At the table: ann, cleo.\n"
+    expect receive("ann") == "bob leaves. At the table: ann, cleo. A game needs 3 players.\n"
     close("cleo")
-    expect receive("ann") == "cleo leaves. At the table: ann.\n"
-    expect send("dan", "look\n") == "At the table: dan.\n"
+    expect receive("ann") == "cleo leaves. At the table: ann. A game needs 3 players.\n"
+    expect send("dan", "look\n") == "At the table: dan. A game needs 3 players.\n"
 
     reply = write_bytes("ann", "quit\nlook\n", 1s)
     expect reply.bytes() == "Goodbye.\n" and reply.is_closed()
-    expect send("bob", "join oak ann\n").ends_with("At the table: ann.\n")
+    expect send("bob", "join oak ann\n").ends_with("At the table: ann. A game needs 3 players.\n")
   })
 }
 
@@ -85,5 +85,99 @@ test "of players who race for the last seat, exactly one gets it" with scenarios
     replies = simulate(only: [], () => tasks.map_index(3, i => send("p{i}", "join oak p{i}\n")))
     expect replies.count(reply => reply.contains("sits down")) == 1
     expect replies.count(reply => reply.ends_with("Sorry: that table is full.\n")) == 2
+  })
+}
+
+const trio: List<Text> = ["ann", "bob", "cleo"]
+
+// Starts a game, and returns what each of the trio is told.
+fn start_game() -> List<Text> {
+  sit(["ann", "bob", "cleo"])
+  trio.map(name => send(name, if name == "ann" { "start\n" } else { "" }))
+}
+
+// Answers the last prompt in `text` with the last piece on offer, or with a bet on the mug.
+fn answer(text: Str) -> Text {
+  (before, prompt) = text.trim().cut_last('\n')
+  match (prompt else "").words().list() {
+    ["Your", "move:", "bet", marble, ..] => "bet {marble} mug 3\n"
+    ["Your", "move:", verb, "PIECE"] => {
+      card = before.cut_last('\n').1 else panic("no cards")
+      "{verb} {card.words().first() else panic("a blank card")}\n"
+    }
+    else => ""
+  }
+}
+
+// Plays for these players until their game ends, and returns all that the first was told.
+fn play_to_end(names: [Text]) -> Text {
+  var told = names.map(name => send(name, "look\n"))
+  while not told[0].contains("Game over") {
+    for at, name in names { told[at] += send(name, answer(told[at])) }
+    expect told.all(text => not text.contains("Sorry") and not text.contains("Time's up"))
+    if not told[0].ends_with("PIECE\n") { wait(1s) }
+  }
+
+  told[0]
+}
+
+test "three players play a whole game, and can then play another" with scenarios {
+  with_server(() => {
+    _ = start_game()
+    told = play_to_end(trio)
+    expect told.contains("=== Round 3 of 3 ===")
+    expect told.count("\nPiece 1, from ") == 3 and told.count("Staked 27, ") == 3
+    expect told.ends_with("At the table: ann, bob, cleo. Anyone may type start.\n")
+    expect send("bob", "start\n").contains("Chips: ann 60, bob 60, cleo 60. Carried-over pot: 0.")
+  })
+}
+
+test "a game needs three players, and then its table is closed to others" with scenarios {
+  with_server(() => {
+    sit(["ann", "bob"])
+    expect send("ann", "start\n") == "Sorry: a game needs at least 3 players.\n"
+    expect send("ann", "pass\n") == "Sorry: the game hasn't started.\n"
+    sit(["cleo"])
+    expect send("cleo", "start\n").starts_with("cleo starts the game. You have 90s for each")
+    expect send("cleo", "start\n") == "Sorry: a game is under way at that table.\n"
+    expect send("dan", "join oak dan\n").ends_with("Sorry: a game is under way at that table.\n")
+  })
+}
+
+test "players who move at once end the step exactly once" with scenarios {
+  with_server(() => {
+    told = start_game()
+    replies = simulate(only: [], () => tasks.map_index(3, i => send(trio[i], answer(told[i]))))
+    for at, name in trio {
+      text = replies[at] + receive(name)
+      expect text.starts_with("You take the ") and text.count("Your move: pick") == 1
+    }
+  })
+}
+
+test "a player who stalls is only waited for until time is up" with scenarios {
+  with_server(() => {
+    told = start_game()
+    expect send("ann", answer(told[0])).ends_with("Waiting for bob, cleo.\n")
+    expect send("bob", answer(told[1])).ends_with("Waiting for cleo.\n")
+    wait(88s)
+    expect receive("ann") == ""
+    wait(2s)
+    expect receive("ann").starts_with("Time's up for cleo.\n")
+    expect receive("cleo").contains("Your hand: ")
+  })
+}
+
+test "nobody waits for a player who has gone, and none of their chips are bet" with scenarios {
+  with_server(() => {
+    told = start_game()
+    for at in 0..2 { _ = send(trio[at], answer(told[at])) }
+    close("cleo")
+    next = receive("ann")
+    expect next.starts_with("cleo has gone") and next.ends_with("Your move: pick PIECE\n")
+
+    rest = play_to_end(trio[..2])
+    expect rest.count("Chips: ") == rest.count("cleo 60.")
+    expect rest.ends_with("At the table: ann, bob. A game needs 3 players.\n")
   })
 }

@@ -1,21 +1,30 @@
-// The people at one table. Its methods add what each of them should be told to `mail`.
+// The people at one table, and the pace of their game. Its methods add what each of them should be
+// told to `mail`.
 import ./command { Name }
-import ./game
+import ./game { Game, Move, PlayerCount }
+import ./pieces { Piece }
+import ./story
 
 pub type ClientId = distinct Int
 
 pub data Notice { to: ClientId, text: Text }
 
-pub type Refusal = table_full | name_taken
+pub data Pace { move_time: Duration, reveal_time: Duration }
 
-data Seat { name: Name, client: ClientId }
+pub type Refusal = table_full | name_taken | too_few_players | game_under_way | no_game
 
-pub type Party { seats: List<Seat> = [] }
+// `client` is none if the player has left during a game.
+data Seat { name: Name, client: ClientId? }
+
+// The game moves on by itself at `deadline`.
+data Contest { game: Game, deadline: MonotonicTime }
+
+pub type Party { pace: Pace, seats: List<Seat> = [], contest: Contest? = none }
   claim @seats.size <= game.max_players
 
-pub fn Party.new() -> Party { Party {} }
+pub fn Party.new(pace: Pace) -> Party { Party { pace } }
 
-pub fn Party.is_finished(self) -> Bool { @seats.is_empty() }
+pub fn Party.is_finished(self) -> Bool { @seats.all(seat => seat.client is none) }
 
 fn Party.names(self) -> List<Text> { @seats.map(seat => Text(seat.name)) }
 
@@ -23,13 +32,26 @@ fn Party.seat_of(self, client: ClientId) -> Size {
   @seats.find_where(seat => seat.client == client) else panic("the client isn't at this table")
 }
 
-fn Party.tell_all(self, edit mail: List<Notice>, text: Str) {
-  for seat in @seats { mail.push(Notice { to: seat.client, text }) }
+fn Party.tell_each(self, edit mail: List<Notice>, text_for: fn(Size) -> Text) {
+  for at, seat in @seats {
+    if seat.client is some(client) { mail.push(Notice { to: client, text: text_for(at) }) }
+  }
 }
 
-fn Party.roll_call(self) -> Text { "At the table: {@names().join(", ")}.\n" }
+fn Party.tell_all(self, edit mail: List<Notice>, text: Str) { @tell_each(edit mail, _ => text) }
+
+fn Party.roll_call(self) -> Text {
+  advice = if @seats.size < game.min_players {
+    "A game needs {game.min_players} players."
+  } else {
+    "Anyone may type start."
+  }
+
+  "At the table: {@names().join(", ")}. {advice}\n"
+}
 
 pub fn Party.join(edit self, edit mail: List<Notice>, client: ClientId, name: Name) {
+  if @contest is not none { fail Refusal.game_under_way }
   if @seats.size == game.max_players { fail Refusal.table_full }
   if @seats.any(seat => seat.name == name) { fail Refusal.name_taken }
 
@@ -38,10 +60,112 @@ pub fn Party.join(edit self, edit mail: List<Notice>, client: ClientId, name: Na
 }
 
 pub fn Party.leave(edit self, edit mail: List<Notice>, client: ClientId) {
-  seat = @seats.remove(@seat_of(client))
-  @tell_all(edit mail, "{seat.name} leaves. {@roll_call()}")
+  at = @seat_of(client)
+  if @contest is none {
+    seat = @seats.remove(at)
+    return @tell_all(edit mail, "{seat.name} leaves. {@roll_call()}")
+  }
+
+  @seats[at].client = none
+  @tell_all(edit mail, "{@seats[at].name} has gone, and the game carries on.\n")
+  @advance_if_all_moved(edit mail)
 }
 
 pub fn Party.look(self, edit mail: List<Notice>, client: ClientId) {
-  mail.push(Notice { to: client, text: @roll_call() })
+  text = if @contest is some(contest) {
+    story.overview(contest.game.view(@seat_of(client)), @names())
+  } else {
+    @roll_call()
+  }
+
+  mail.push(Notice { to: client, text })
+}
+
+// This doesn't use a seeded generator, since players could work out its later shuffles.
+fn shuffled_deck() -> List<Piece> {
+  var deck = copy Piece.all[..]
+  for at in 1..deck.size { deck.swap(at, Random.below(at + 1)) }
+  deck
+}
+
+pub fn Party.start(edit self, edit mail: List<Notice>, client: ClientId) {
+  if @contest is not none { fail Refusal.game_under_way }
+  size = PlayerCount.of(@seats.size) else fail Refusal.too_few_players
+
+  starter = @seats[@seat_of(client)].name
+  @tell_all(edit mail, "{starter} starts the game. You have {@pace.move_time} for each move.\n")
+  @begin_step(edit mail, Game(size, List.filled_by(size, _ => shuffled_deck())))
+}
+
+pub fn Party.play(edit self, edit mail: List<Notice>, client: ClientId, move: Move) {
+  seat = @seat_of(client)
+  edit contest = @contest else fail Refusal.no_game
+  contest.game.play(seat, move)
+
+  awaited = @awaited_names()
+  waiting = if awaited.is_empty() { "" } else { " Waiting for {awaited.join(", ")}." }
+  mail.push(Notice { to: client, text: "{story.confirmation(move)}{waiting}\n" })
+  @advance_if_all_moved(edit mail)
+}
+
+fn Party.game(self) -> read Game { (@contest else panic("no game is under way")).game }
+
+// Nobody waits for a player who has gone.
+fn Party.awaited_names(self) -> List<Text> {
+  var names = List<Text>()
+  for at, seat in @seats {
+    if seat.client is not none and @game().awaits(at) { names.push(seat.name) }
+  }
+
+  names
+}
+
+fn Party.advance_if_all_moved(edit self, edit mail: List<Notice>) {
+  if @game().takes_moves() and @awaited_names().is_empty() { @advance(edit mail) }
+}
+
+pub fn Party.is_due(self, now: MonotonicTime) -> Bool {
+  @contest is some(contest) and contest.deadline <= now
+}
+
+// Moves the game on, if its deadline has passed.
+pub fn Party.keep_time(edit self, edit mail: List<Notice>) {
+  if not @is_due(Clock.monotonic()) { return }
+  late = @awaited_names()
+  if not late.is_empty() { @tell_all(edit mail, "Time's up for {late.join(", ")}.\n") }
+  @advance(edit mail)
+}
+
+fn Party.advance(edit self, edit mail: List<Notice>) {
+  var next = copy @game()
+  next.advance()
+  @begin_step(edit mail, next)
+}
+
+fn Party.begin_step(edit self, edit mail: List<Notice>, take next: Game) {
+  names = @names()
+  @tell_each(edit mail, seat => story.news(next.view(seat), names))
+  if next.is_over() {
+    @tell_each(edit mail, seat => story.final_score(next.view(seat), names))
+    return @end_game(edit mail)
+  }
+
+  duration = match next.phase {
+    :drafting | :building | :betting(_) => @pace.move_time
+    :rolling(_) => @pace.reveal_time
+    :settled(_) => @pace.reveal_time * 4
+  }
+
+  @contest = Contest { game: next, deadline: Clock.monotonic() + duration }
+}
+
+pub fn Party.call_off(edit self, edit mail: List<Notice>) {
+  @tell_all(edit mail, "\nSorry: a fault in the server has ended this game.\n")
+  @end_game(edit mail)
+}
+
+fn Party.end_game(edit self, edit mail: List<Notice>) {
+  @contest = none
+  @seats.retain(seat => seat.client is not none)
+  @tell_all(edit mail, @roll_call())
 }

@@ -2,7 +2,7 @@
 // to let slip. `names` has a name for each seat.
 import ./bank { Bet, Payout }
 import ./cards
-import ./game { View }
+import ./game { Move, View }
 import ./physics { Failure, Run }
 import ./pieces { Kind, Marble, Piece }
 
@@ -44,6 +44,15 @@ pub fn overview(view: View, names: [Text]) -> Text {
 
   awaited = names_where(names, seat => view.is_awaited[seat])
   if awaited.is_empty() { text } else { "{text}{hand(view)}Waiting for {awaited.join(", ")}.\n" }
+}
+
+pub fn confirmation(move: Move) -> Text {
+  match move {
+    :pick(piece) => "You take the {piece.title}."
+    :place(piece) => "You lay the {piece.title} face down."
+    :bet(_, _, _) => "Your bet is sealed."
+    :pass => "You pass."
+  }
 }
 
 fn names_where(names: [Text], is_wanted: fn(Size) -> Bool) -> List<Text> {

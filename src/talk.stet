@@ -5,6 +5,7 @@ import tasks
 import server/listener
 import ./cards
 import ./command { Command }
+import ./game
 import ./kitchen { Kitchen, Shared }
 import ./party { ClientId }
 import ./pieces { Piece }
@@ -55,6 +56,7 @@ fn handle_line(client: ClientId, line: [u8]) {
       command.Mistake(mistake) => mistake.explain()
       kitchen.Refusal(refusal) => explain_kitchen(refusal)
       party.Refusal(refusal) => explain_party(refusal)
+      game.Refusal(refusal) => explain_game(refusal)
     }
 
     shared_state.change(Shared, (state, tx) => state.tell(edit tx, client, "Sorry: {why}\n"))
@@ -69,6 +71,10 @@ fn run(edit state: Kitchen, edit tx: Tx, client: ClientId, order: Command) {
     :join(table_name, name) => state.join(edit tx, client, table_name, name)
     :leave => state.leave(edit tx, client)
     :look => state.at_own_table(edit tx, client, (party, mail) => party.look(edit mail, client))
+    :start => state.at_own_table(edit tx, client, (party, mail) => party.start(edit mail, client))
+    :play(move) => {
+      state.at_own_table(edit tx, client, (party, mail) => party.play(edit mail, client, move))
+    }
   }
 }
 
@@ -78,8 +84,20 @@ table explain_kitchen(refusal: kitchen.Refusal) -> Str {
 }
 
 table explain_party(refusal: party.Refusal) -> Str {
-  :table_full => "that table is full."
-  :name_taken => "someone at that table has that name."
+  :table_full      => "that table is full."
+  :name_taken      => "someone at that table has that name."
+  :too_few_players => "a game needs at least 3 players."
+  :game_under_way  => "a game is under way at that table."
+  :no_game         => "the game hasn't started."
+}
+
+table explain_game(refusal: game.Refusal) -> Str {
+  :wrong_phase   => "it isn't the time for that. Type look to see what's next."
+  :already_moved => "you've made your move, and have to wait for the others."
+  :not_in_pack   => "that piece isn't in this pack."
+  :not_in_hand   => "that piece isn't in your hand."
+  :no_such_spot  => "the track has no piece with that number."
+  :too_few_chips => "you don't have that many chips."
 }
 
 // The listener calls this whenever a connection ends, unless handle_connection returned normally.
