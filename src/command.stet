@@ -13,6 +13,7 @@ pub type Command =
   | pieces
   | quit
   | join(table_name: Name, name: Name)
+  | rejoin(table_name: Name, key: Text)
   | leave
   | look
   | start
@@ -41,6 +42,7 @@ pub const help = """
     look                   show all that you can see
     pieces                 list every piece
     leave                  get up from the table
+    rejoin TABLE KEY       take your seat again, after losing the connection
     quit                   hang up
 
   """
@@ -54,6 +56,7 @@ pub fn parse(line: [u8]) -> Command? fails Mistake {
     ["pieces"] => :pieces
     ["quit"] => :quit
     ["join", table_name, name] => :join(parse_name(table_name), parse_name(name))
+    ["rejoin", table_name, key] => :rejoin(parse_name(table_name), key)
     ["leave"] => :leave
     ["look"] => :look
     ["start"] => :start

@@ -5,6 +5,8 @@ import tasks
 import ./command { Name }
 import ./party { ClientId, Notice, Pace, Party }
 
+pub const max_clients = 5000
+const max_tables = 2 * max_clients
 pub const max_outbox_size = 64 << 10  // A client that falls further behind is disconnected.
 const tick = 100ms
 const output_added = tasks.Notify.new()
@@ -96,9 +98,31 @@ pub fn Kitchen.at_own_table<E>(
 
 pub fn Kitchen.join(edit self, edit tx: Tx, client: ClientId, table_name: Name, name: Name) {
   if @clients.at(client).table_name is not none { fail Refusal.already_seated }
-  if not @parties.has(table_name) { @parties.put(table_name, Party(@pace)) }
+  if not @parties.has(table_name) { @set_up_table(table_name) }
   @change_party(edit tx, table_name, (party, mail) => party.join(edit mail, client, name))
   @clients.at_to_edit(client).table_name = table_name
+}
+
+fn Kitchen.set_up_table(edit self, table_name: Name) {
+  // Nothing else limits the games that clients walk away from, so those make room for new ones.
+  if @parties.size() >= max_tables { @parties.retain((_, party) => not party.is_deserted()) }
+  @parties.put(table_name, Party(table_name, @pace))
+}
+
+pub fn Kitchen.rejoin(edit self, edit tx: Tx, client: ClientId, table_name: Name, key: Str) {
+  if @clients.at(client).table_name is not none { fail Refusal.already_seated }
+  if not @parties.has(table_name) { fail party.Refusal.wrong_key }
+
+  var displaced: ClientId? = none
+  @change_party(edit tx, table_name, (party, mail) => {
+    displaced = party.rejoin(edit mail, client, key)
+  })
+
+  @clients.at_to_edit(client).table_name = table_name
+  if displaced is some(other) {
+    @clients.at_to_edit(other).table_name = none
+    @tell(edit tx, other, "Another connection has used your key, and taken your seat.\n")
+  }
 }
 
 pub fn Kitchen.leave(edit self, edit tx: Tx, client: ClientId) {

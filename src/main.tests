@@ -181,3 +181,59 @@ test "nobody waits for a player who has gone, and none of their chips are bet" w
     expect rest.ends_with("At the table: ann, bob. A game needs 3 players.\n")
   })
 }
+
+fn rejoin_line(told: Str) -> Text {
+  rest = told.cut_text("If you're cut off, type: ").1 else panic("no key was given")
+  "{rest.cut('\n').0}\n"
+}
+
+test "a player who is cut off gets their seat back with their key, and only with it"
+    with scenarios {
+  with_server(() => {
+    told = start_game()
+    expect Set.of(told.map(text => rejoin_line(text))).size == 3
+    _ = send("bob", answer(told[1]))
+    before = send("bob", "look\n")
+    close("bob")
+
+    _ = receive("new")
+    for line in ["rejoin oak bob\n", rejoin_line(told[1]).replace("oak", "elm")] {
+      expect send("new", line) == "Sorry: no seat at that table has that key.\n"
+    }
+
+    expect send("new", "join oak bob\n") == "Sorry: a game is under way at that table.\n"
+    expect send("new", rejoin_line(told[1])) == "bob is back.\n{before}"
+    expect receive("ann") == "bob has gone, and the game carries on.\nbob is back.\n"
+    expect send("ann", rejoin_line(told[1])).starts_with("Sorry: you're already at a table.")
+  })
+}
+
+test "when connections race for a seat with its key, only one is left in it" with scenarios {
+  with_server(() => {
+    told = start_game()
+    _ = simulate(only: [], () => tasks.map_index(2, i => send("new-{i}", rejoin_line(told[1]))))
+    expect receive("bob") == "Another connection has used your key, and taken your seat.\n"
+    expect send("bob", answer(told[1])).starts_with("Sorry: you aren't at a table.")
+    close("bob")
+
+    replies = ["new-0", "new-1"].map(name => send(name, answer(told[1])))
+    expect replies.count(reply => reply.contains("You take the ")) == 1
+    expect replies.count(reply => reply.contains("Sorry: you aren't at a table.")) == 1
+  })
+}
+
+test "a game that everyone has left is kept as it was for five minutes" with scenarios {
+  with_server(() => {
+    told = start_game()
+    for name in trio { close(name) }
+    wait(299s)
+    expect answer(send("ann", rejoin_line(told[0]))) == answer(told[0])
+    wait(60s)
+    expect receive("ann") == ""
+
+    close("ann")
+    wait(301s)
+    expect send("ann", rejoin_line(told[0])).ends_with("no seat at that table has that key.\n")
+    expect send("ann", "join oak ann\n").starts_with("ann sits down. At the table: ann.")
+  })
+}

@@ -1,9 +1,13 @@
 // The people at one table, and the pace of their game. Its methods add what each of them should be
 // told to `mail`.
+import codec
+import sha256
 import ./command { Name }
-import ./game { Game, Move, PlayerCount }
+import ./game { Game, Move, Phase, PlayerCount }
 import ./pieces { Piece }
 import ./story
+
+const time_to_come_back = 5m
 
 pub type ClientId = distinct Int
 
@@ -11,20 +15,30 @@ pub data Notice { to: ClientId, text: Text }
 
 pub data Pace { move_time: Duration, reveal_time: Duration }
 
-pub type Refusal = table_full | name_taken | too_few_players | game_under_way | no_game
+fn Pace.time_for(self, phase: Phase) -> Duration {
+  match phase {
+    :drafting | :building | :betting(_) => @move_time
+    :rolling(_) => @reveal_time
+    :settled(_) => @reveal_time * 4
+  }
+}
 
-// `client` is none if the player has left during a game.
-data Seat { name: Name, client: ClientId? }
+pub type Refusal = table_full | name_taken | too_few_players | game_under_way | no_game | wrong_key
 
-// The game moves on by itself at `deadline`.
+// `client` is none if the player has left during a game. Whoever knows `key` can take the seat.
+data Seat { name: Name, key: Text, client: ClientId? }
+
+// At `deadline`, the game moves on by itself, or ends if nobody is there.
 data Contest { game: Game, deadline: MonotonicTime }
 
-pub type Party { pace: Pace, seats: List<Seat> = [], contest: Contest? = none }
+pub type Party { table_name: Name, pace: Pace, seats: List<Seat> = [], contest: Contest? = none }
   claim @seats.size <= game.max_players
 
-pub fn Party.new(pace: Pace) -> Party { Party { pace } }
+pub fn Party.new(table_name: Name, pace: Pace) -> Party { Party { table_name, pace } }
 
-pub fn Party.is_finished(self) -> Bool { @seats.all(seat => seat.client is none) }
+pub fn Party.is_finished(self) -> Bool { @seats.is_empty() }
+
+pub fn Party.is_deserted(self) -> Bool { @seats.all(seat => seat.client is none) }
 
 fn Party.names(self) -> List<Text> { @seats.map(seat => Text(seat.name)) }
 
@@ -55,7 +69,7 @@ pub fn Party.join(edit self, edit mail: List<Notice>, client: ClientId, name: Na
   if @seats.size == game.max_players { fail Refusal.table_full }
   if @seats.any(seat => seat.name == name) { fail Refusal.name_taken }
 
-  @seats.push(Seat { name, client })
+  @seats.push(Seat { name, key: codec.hex(Random.bytes(16)), client })
   @tell_all(edit mail, "{name} sits down. {@roll_call()}")
 }
 
@@ -68,7 +82,23 @@ pub fn Party.leave(edit self, edit mail: List<Notice>, client: ClientId) {
 
   @seats[at].client = none
   @tell_all(edit mail, "{@seats[at].name} has gone, and the game carries on.\n")
-  @advance_if_all_moved(edit mail)
+  if @is_deserted() { @set_deadline(time_to_come_back) } else { @advance_if_all_moved(edit mail) }
+}
+
+// Returns the client that had the seat until now, since a dead connection can take minutes to
+// notice, and its player shouldn't have to wait for that.
+pub fn Party.rejoin(edit self, edit mail: List<Notice>, client: ClientId, key: Str) -> ClientId? {
+  at = @seats.find_where(seat => sha256.constant_time_eq(seat.key, key)) else fail Refusal.wrong_key
+  if @is_deserted() { @set_deadline(@pace.time_for(@game().phase)) }
+  displaced = replace(edit @seats[at].client, client)
+  @tell_all(edit mail, "{@seats[at].name} is back.\n")
+  @look(edit mail, client)
+  displaced
+}
+
+fn Party.set_deadline(edit self, from_now: Duration) {
+  edit contest = @contest else panic("no game is under way")
+  contest.deadline = Clock.monotonic() + from_now
 }
 
 pub fn Party.look(self, edit mail: List<Notice>, client: ClientId) {
@@ -94,6 +124,7 @@ pub fn Party.start(edit self, edit mail: List<Notice>, client: ClientId) {
 
   starter = @seats[@seat_of(client)].name
   @tell_all(edit mail, "{starter} starts the game. You have {@pace.move_time} for each move.\n")
+  @tell_each(edit mail, at => "If you're cut off, type: rejoin {@table_name} {@seats[at].key}\n")
   @begin_step(edit mail, Game(size, List.filled_by(size, _ => shuffled_deck())))
 }
 
@@ -131,6 +162,8 @@ pub fn Party.is_due(self, now: MonotonicTime) -> Bool {
 // Moves the game on, if its deadline has passed.
 pub fn Party.keep_time(edit self, edit mail: List<Notice>) {
   if not @is_due(Clock.monotonic()) { return }
+  if @is_deserted() { return @end_game(edit mail) }
+
   late = @awaited_names()
   if not late.is_empty() { @tell_all(edit mail, "Time's up for {late.join(", ")}.\n") }
   @advance(edit mail)
@@ -150,13 +183,8 @@ fn Party.begin_step(edit self, edit mail: List<Notice>, take next: Game) {
     return @end_game(edit mail)
   }
 
-  duration = match next.phase {
-    :drafting | :building | :betting(_) => @pace.move_time
-    :rolling(_) => @pace.reveal_time
-    :settled(_) => @pace.reveal_time * 4
-  }
-
-  @contest = Contest { game: next, deadline: Clock.monotonic() + duration }
+  deadline = Clock.monotonic() + @pace.time_for(next.phase)
+  @contest = Contest { game: next, deadline }
 }
 
 pub fn Party.call_off(edit self, edit mail: List<Notice>) {

@@ -14,6 +14,7 @@ const max_line_size = 256
 const welcome = "Welcome to Kitchen Marble Run! Type join TABLE NAME to sit down, or help.\n"
 
 pub const options: listener.Options = listener.Options {
+  max_connections: kitchen.max_clients,
   idle_timeout: 30m,
   shutdown_timeout: 4s,
   files_per_connection: 0,
@@ -69,6 +70,7 @@ fn run(edit state: Kitchen, edit tx: Tx, client: ClientId, order: Command) {
     :pieces => state.tell(edit tx, client, cards.list(Piece.all))
     :quit => state.say_goodbye(edit tx, client)
     :join(table_name, name) => state.join(edit tx, client, table_name, name)
+    :rejoin(table_name, key) => state.rejoin(edit tx, client, table_name, key)
     :leave => state.leave(edit tx, client)
     :look => state.at_own_table(edit tx, client, (party, mail) => party.look(edit mail, client))
     :start => state.at_own_table(edit tx, client, (party, mail) => party.start(edit mail, client))
@@ -89,6 +91,7 @@ table explain_party(refusal: party.Refusal) -> Str {
   :too_few_players => "a game needs at least 3 players."
   :game_under_way  => "a game is under way at that table."
   :no_game         => "the game hasn't started."
+  :wrong_key       => "no seat at that table has that key."
 }
 
 table explain_game(refusal: game.Refusal) -> Str {
