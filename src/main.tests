@@ -237,3 +237,17 @@ test "a game that everyone has left is kept as it was for five minutes" with sce
     expect send("ann", "join oak ann\n").starts_with("ann sits down. At the table: ann.")
   })
 }
+
+test "someone who keeps coming and going can't flood the others, or lock them out" with scenarios {
+  with_server(() => {
+    sit(["dan"], "elm")
+    expect send("eve", "join elm eve\nleave\n".repeat(100)).contains("too much coming and going")
+    expect receive("dan").count("eve sits down") == 19
+
+    told = start_game()
+    close("cleo")
+    _ = send("bob", "leave\n{rejoin_line(told[1])}".repeat(100))
+    expect send("new", rejoin_line(told[2])).contains("cleo is back")
+    expect receive("ann").count("bob is back") == 20
+  })
+}

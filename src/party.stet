@@ -1,6 +1,7 @@
 // The people at one table, and the pace of their game. Its methods add what each of them should be
 // told to `mail`.
 import codec
+import rate_limit { Bucket, BucketLimit }
 import sha256
 import ./command { Name }
 import ./game { Game, Move, Phase, PlayerCount }
@@ -8,6 +9,11 @@ import ./pieces { Piece }
 import ./story
 
 const time_to_come_back = 5m
+
+// Everyone is told of each arrival, so a flood of them could fill the others' outboxes and cut them
+// off. A table has this limit on joining. Each seat has its own on rejoining, so that nobody can
+// use up another player's.
+const arrival_limit = BucketLimit { n: 1, per: 1s, burst: 20 }
 
 pub type ClientId = distinct Int
 
@@ -23,18 +29,39 @@ fn Pace.time_for(self, phase: Phase) -> Duration {
   }
 }
 
-pub type Refusal = table_full | name_taken | too_few_players | game_under_way | no_game | wrong_key
+pub type Refusal =
+  | table_full
+  | name_taken
+  | too_few_players
+  | game_under_way
+  | no_game
+  | wrong_key
+  | too_soon
 
 // `client` is none if the player has left during a game. Whoever knows `key` can take the seat.
-data Seat { name: Name, key: Text, client: ClientId? }
+data Seat { name: Name, key: Text, client: ClientId?, rejoins: Bucket }
 
 // At `deadline`, the game moves on by itself, or ends if nobody is there.
 data Contest { game: Game, deadline: MonotonicTime }
 
-pub type Party { table_name: Name, pace: Pace, seats: List<Seat> = [], contest: Contest? = none }
+pub type Party {
+  table_name: Name,
+  pace: Pace,
+  joins: Bucket,
+  seats: List<Seat> = [],
+  contest: Contest? = none,
+}
   claim @seats.size <= game.max_players
 
-pub fn Party.new(table_name: Name, pace: Pace) -> Party { Party { table_name, pace } }
+pub fn Party.new(table_name: Name, pace: Pace) -> Party {
+  Party { table_name, pace, joins: no_arrivals() }
+}
+
+fn no_arrivals() -> Bucket { Bucket.full(arrival_limit, Clock.monotonic()) }
+
+fn count_arrival(edit arrivals: Bucket) {
+  if arrivals.try_take(arrival_limit, Clock.monotonic()) is :wait(_) { fail Refusal.too_soon }
+}
 
 pub fn Party.is_finished(self) -> Bool { @seats.is_empty() }
 
@@ -68,8 +95,9 @@ pub fn Party.join(edit self, edit mail: List<Notice>, client: ClientId, name: Na
   if @contest is not none { fail Refusal.game_under_way }
   if @seats.size == game.max_players { fail Refusal.table_full }
   if @seats.any(seat => seat.name == name) { fail Refusal.name_taken }
+  count_arrival(edit @joins)
 
-  @seats.push(Seat { name, key: codec.hex(Random.bytes(16)), client })
+  @seats.push(Seat { name, key: codec.hex(Random.bytes(16)), client, rejoins: no_arrivals() })
   @tell_all(edit mail, "{name} sits down. {@roll_call()}")
 }
 
@@ -89,6 +117,8 @@ pub fn Party.leave(edit self, edit mail: List<Notice>, client: ClientId) {
 // notice, and its player shouldn't have to wait for that.
 pub fn Party.rejoin(edit self, edit mail: List<Notice>, client: ClientId, key: Str) -> ClientId? {
   at = @seats.find_where(seat => sha256.constant_time_eq(seat.key, key)) else fail Refusal.wrong_key
+  count_arrival(edit @seats[at].rejoins)
+
   if @is_deserted() { @set_deadline(@pace.time_for(@game().phase)) }
   displaced = replace(edit @seats[at].client, client)
   @tell_all(edit mail, "{@seats[at].name} is back.\n")

@@ -92,6 +92,7 @@ table explain_party(refusal: party.Refusal) -> Str {
   :game_under_way  => "a game is under way at that table."
   :no_game         => "the game hasn't started."
   :wrong_key       => "no seat at that table has that key."
+  :too_soon        => "there's been too much coming and going. Try again in a second."
 }
 
 table explain_game(refusal: game.Refusal) -> Str {

@@ -1,0 +1,124 @@
+import ./game { Move }
+
+fn new_kitchen() -> Kitchen { Kitchen { pace: Pace { move_time: 90s, reveal_time: 2s } } }
+
+fn Kitchen.start_game(edit self, edit tx: Tx, table_name: Name) -> List<ClientId> {
+  players = List.filled_by(3, _ => @connect())
+  for at, client in players { @join(edit tx, client, table_name, "p{at}") }
+  @at_own_table(edit tx, players[0], (party, mail) => party.start(edit mail, players[0]))
+  players
+}
+
+test "a client that stops reading is cut off, and its outbox stops growing" {
+  var state = new_kitchen(), tx = Tx.for_test()
+  client = state.connect()
+  for _ in 0..100 { state.tell(edit tx, client, "x".repeat(1024)) }
+  outbox = state.take_outbox(client)
+  expect outbox.is_last
+  expect outbox.text == "x".repeat(64 << 10) + "You fell too far behind. Goodbye.\n"
+}
+
+test "at the limit on tables, deserted games make room, and no other is lost" {
+  var state = new_kitchen(), tx = Tx.for_test()
+  _ = state.start_game(edit tx, "live")
+  for client in state.start_game(edit tx, "deserted") { state.disconnect(edit tx, client) }
+  deserted = copy state.parties.at("deserted")
+  for n in 3..max_tables { state.parties.put("copy-{n}", deserted) }
+
+  state.join(edit tx, state.connect(), "fits", "ann")
+  expect state.parties.size() == max_tables
+  state.join(edit tx, state.connect(), "new", "ann")
+  expect state.parties.keys().sorted() == ["fits", "live", "new"]
+}
+
+test "a game that's called off leaves its players at the table, ready for another" {
+  var state = new_kitchen(), tx = Tx.for_test()
+  players = state.start_game(edit tx, "oak")
+  state.change_party(edit tx, "oak", (party, mail) => party.call_off(edit mail))
+  expect state.take_outbox(players[1]).text.contains("a fault in the server has ended this game")
+  expect state.at_own_table(
+    edit tx,
+    players[1],
+    (party, mail) => party.start(edit mail, players[1]),
+  ) succeeds
+}
+
+type Who = Int where 0 <= it < 4
+
+type Step =
+  | join(Who)
+  | leave(Who)
+  | redial(Who)
+  | rejoin(Who, Who)
+  | start(Who)
+  | play(Who, Move)
+  | wait
+
+test "whatever clients do, each sits where the kitchen thinks, and nothing is left behind" (
+  steps: List<Step>,
+) {
+  var state = new_kitchen(), tx = Tx.for_test()
+  var clients = state.start_game(edit tx, "oak")
+  keys = clients.map(client => {
+    told = state.take_outbox(client).text
+    Text((told.cut_text("rejoin oak ").1 else panic("no key")).first_bytes(32))
+  })
+
+  clients.push(state.connect())
+  for step in steps {
+    var draft = copy state
+    {
+      match step {
+        :join(who) => draft.join(edit tx, clients[who], "oak", "p{who}")
+        :leave(who) => draft.leave(edit tx, clients[who])
+        :redial(who) => {
+          draft.disconnect(edit tx, clients[who])
+          clients[who] = draft.connect()
+        }
+        :rejoin(who, seat) => draft.rejoin(edit tx, clients[who], "oak", keys.get(seat) else "")
+        :start(who) => {
+          draft.at_own_table(
+            edit tx,
+            clients[who],
+            (party, mail) => party.start(edit mail, clients[who]),
+          )
+        }
+        :play(who, move) => {
+          draft.at_own_table(
+            edit tx,
+            clients[who],
+            (party, mail) => party.play(edit mail, clients[who], move),
+          )
+        }
+        :wait => draft.let_time_pass(edit tx)
+      }
+    } catch _ {
+      continue
+    }  // As in shared_state, a refusal drops the draft.
+
+    state = draft
+    for client in clients {
+      if state.clients.at(client).table_name is none { continue }
+      expect state.at_own_table(
+        edit tx,
+        client,
+        (party, mail) => party.look(edit mail, client),
+      ) succeeds
+      _ = state.take_outbox(client)
+    }
+  }
+
+  for client in clients { state.disconnect(edit tx, client) }
+  state.let_time_pass(edit tx)
+  expect state.clients.is_empty() and state.parties.is_empty()
+}
+
+// Long enough for some twenty steps of a game, or for a deserted one to end.
+fn Kitchen.let_time_pass(edit self, edit tx: Tx) {
+  for _ in 0..20 {
+    _ = tasks.sleep(90s)
+    for table_name in @tables_due(Clock.monotonic()) {
+      @change_party(edit tx, table_name, (party, mail) => party.keep_time(edit mail))
+    }
+  }
+}
