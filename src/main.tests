@@ -251,3 +251,23 @@ test "someone who keeps coming and going can't flood the others, or lock them ou
     expect receive("ann").count("bob is back") == 20
   })
 }
+
+test "nothing that a player is told gives away another's move" with scenarios {
+  with_server(() => {
+    _ = start_game()
+
+    // Five picks, four pieces and three bets lead up to the reveal.
+    for _ in 0..12 {
+      _ = receive("ann")
+      before = send("ann", "look\n")
+      _ = send("bob", answer(send("bob", "look\n")))
+      expect send("ann", "look\n") == before
+      expect before.count("  bob   ?\n") == 4 and before.count("  cleo  ?\n") == 4
+
+      _ = send("cleo", answer(send("cleo", "look\n")))
+      _ = send("ann", answer(before))
+    }
+
+    expect send("ann", "look\n").contains("bob bets 3 on steel to stop at the mug.")
+  })
+}

@@ -1,0 +1,138 @@
+#!/usr/bin/env python3
+"""Plays many games at once on the built server, and audits each from what its players were told.
+
+The audit follows README.md's rules, with the numbers that the `pieces` command prints.
+TABLES sets the number of games.
+"""
+import asyncio
+import os
+import random
+import re
+import subprocess
+
+PORT = int(os.environ["PORT"])
+TABLES = int(os.environ.get("TABLES", 40))
+MARBLES = ["cork", "glass", "steel"]
+CARD = re.compile(r"^  (\w+) +(.+?) +(-?\d+)  (any|\d+ to \d+|\d+ or more) +(\d+)/(\d+)/(\d+)$", re.M)
+
+
+async def connect():
+    reader, writer = await asyncio.open_connection("127.0.0.1", PORT)
+    await reader.readline()
+    return reader, writer
+
+
+async def read_pieces():
+    reader, writer = await connect()
+    writer.write(b"pieces\nquit\n")
+    pieces = {}
+    for _, title, drop, speeds, *friction in CARD.findall((await reader.read()).decode()):
+        limits = [int(n) for n in re.findall(r"\d+", speeds)] or [0]
+        slowest, fastest = (limits + [float("inf")])[:2]
+        pieces[title] = (int(drop), slowest, fastest, dict(zip(MARBLES, map(int, friction))))
+    assert len(pieces) == 24
+    return pieces
+
+
+def stop_of(marble, track):
+    height, speed = 25, 10
+    for number, (drop, slowest, fastest, friction) in enumerate(track, 1):
+        if not slowest <= speed <= fastest:
+            return number
+        drop = min(drop, height)
+        height -= drop
+        speed += drop - friction[marble]
+        if speed <= 0:
+            return number
+    return len(track) + 1
+
+
+async def play(reader, writer, rng):
+    """Makes random moves. Returns each round's text, pieces laid and bets made."""
+    rounds = []
+    while True:
+        line = (await reader.readline()).decode()
+        assert line and not line.startswith(("Sorry", "Time's up")), line
+        if line.startswith("Game over"):
+            writer.close()
+            return rounds
+        if line.startswith("=== Round"):
+            rounds.append({"text": "", "laid": [], "bets": []})
+        if not rounds:
+            continue
+        now = rounds[-1]
+        now["text"] += line
+        if match := re.match(r"Your move: (pick|place)", line):
+            name, title, *_ = rng.choice(CARD.findall(now["text"].rsplit("what it is", 1)[1]))
+            writer.write(f"{match[1]} {name}\n".encode())
+            if match[1] == "place":
+                now["laid"].append(title)
+        elif match := re.match(r"Where will (\w+) stop\? SPOT is 1 to (\d+) .* 1 to (\d+)", line):
+            marble, size = match[1], int(match[2])
+            place, stake = rng.randint(1, size + 1), rng.randint(1, int(match[3]))
+            writer.write(f"bet {marble} {'mug' if place > size else place} {stake}\n".encode())
+            now["bets"].append((marble, place, stake))
+        elif line == "Your move: pass\n":
+            writer.write(b"pass\n")
+
+
+def audit(players, pieces):
+    size = len(players)
+    chips, pot = [60] * size, 0
+    assert all(len(rounds) == size for rounds in players)
+    for leader, told in enumerate(zip(*players)):
+        order = told[leader:] + told[:leader]
+        track = [pieces[title] for lap in zip(*(each["laid"] for each in order)) for title in lap]
+        stops = {marble: stop_of(marble, track) for marble in MARBLES}
+
+        prizes = []
+        for seat, each in enumerate(told):
+            for marble, place, stake in each["bets"]:
+                chips[seat] -= stake
+                pot += stake
+                prizes.append((seat, stake * {0: 4, 1: 1}.get(abs(place - stops[marble]), 0)))
+        due, available = sum(prize for _, prize in prizes), pot
+        for seat, prize in prizes:
+            paid = prize if due <= available else prize * available // due
+            chips[seat] += paid
+            pot -= paid
+
+        held = ", ".join(f"p{seat} {count}" for seat, count in enumerate(chips))
+        for each in told:
+            text = each["text"]
+            assert text.rstrip().endswith(f"Chips: {held}. Carried-over pot: {pot}."), text
+            revealed = [int(n) for n in re.findall(r"^Piece (\d+),", text, re.M)]
+            assert revealed == list(range(1, min(max(stops.values()), len(track)) + 1)), text
+            for marble, stop in stops.items():
+                label = "mug" if stop > len(track) else stop
+                assert re.search(rf"^ +{label} .*<- .*{marble}", text, re.M), text
+
+
+async def run_table(number):
+    seats = []
+    for seat in range(3 + number % 4):
+        reader, writer = await connect()
+        writer.write(f"join t{number} p{seat}\n".encode())
+        assert b"sits down" in await reader.readline()
+        seats.append((reader, writer))
+    seats[0][1].write(b"start\n")
+    rng = random.Random(number)
+    return await asyncio.gather(*(play(reader, writer, rng) for reader, writer in seats))
+
+
+async def tournament():
+    pieces = await read_pieces()
+    games = await asyncio.wait_for(asyncio.gather(*map(run_table, range(TABLES))), 300)
+    for players in games:
+        audit(players, pieces)
+
+
+command = [os.environ["PROGRAM"], "--listen", f"127.0.0.1:{PORT}", "--reveal-time", "0s"]
+server = subprocess.Popen(command, stdout=subprocess.PIPE)
+try:
+    assert server.stdout.readline().startswith(b"listening on"), "the server didn't start"
+    asyncio.run(tournament())
+    server.terminate()
+    assert server.wait(10) == 0, "the server didn't stop cleanly"
+finally:
+    server.kill()
