@@ -14,3 +14,20 @@ our own choices. The owner may want to decide these differently:
 4. I never stake chips that I don't have, and a bet on the exact place never loses me chips.
 5. Nobody sees my hand, my face-down pieces or my sealed bet before they're turned over.
 6. Nobody else can move for me, and a player who stalls or leaves can't hold up my game.
+
+## Other rules that a player would notice
+- A player who runs out of time, or has gone, picks or places the first piece listed, and doesn't
+  bet. Nobody waits for a player who has gone. They keep their chips, and can still win.
+- A move can't be taken back. A player with no chips still drafts and builds, and passes on bets.
+- Players with equal chips share the win. After a game, those still there can start another.
+- Anyone who knows a table's name can join it, except during a game. A name has 1 to 16 letters,
+  digits or hyphens. Case doesn't matter in anything that's typed.
+- Each player is given a key as a game starts. `rejoin TABLE KEY` takes their seat, even from a
+  connection that's still open. A seat that's empty when the game ends is given up.
+- A game that everyone has left is paused and kept for 5 minutes. It's dropped sooner if a new
+  table is needed when there are 10,000.
+- Once every marble has stopped, the rest of the track is shown at once. The next round begins
+  after four times the reveal time.
+- A table takes 20 joins in a burst, and then one a second. Each seat has that limit on rejoining.
+- The server takes up to 5,000 connections. It ends one that's silent for 30 minutes, sends a line
+  of more than 256 bytes, or falls more than 64 KB behind in reading.

@@ -1,4 +1,74 @@
 # Kitchen Marble Run
 
-A game for three to six players, who build one marble coaster face down and bet on where the
-marbles will stop. It's a TCP server that players reach with a plain line-by-line client.
+Three to six players build one marble coaster out of household things, face down, and bet on where
+a cork, a glass and a steel marble will stop. It's a TCP server, and any line-by-line client will
+do for playing.
+
+## Running it
+
+    stet build
+    tmp/main --listen 127.0.0.1:9000
+
+`--move-time 90s` sets the time for each move, and `--reveal-time 2s` the pause after each piece is
+turned over. Games are kept in memory, and connections aren't encrypted.
+
+Each player connects, as with `nc 127.0.0.1 9000`, and sits at the same table:
+
+    join oak ann
+
+When three to six are seated, anyone types `start`. From then on, the server says what to type.
+`look` shows all that you can see, `pieces` lists every piece, and `help` lists the commands.
+
+## The game
+
+Everyone begins with 60 chips. There's a round for each player, and the most chips wins. In each
+step of a round, everyone moves at once and in secret.
+
+1. **Draft.** Take a piece from your pack (`pick wok`), and the packs move on a seat. You draft one
+   more piece than you'll lay.
+2. **Build.** Lay your pieces face down, one at a time (`place wok`). The track's 12 places (10 with
+   five players) go around the table, starting one seat later each round. It ends in a mug.
+3. **Bet** 1 to 10 chips on where cork will stop (`bet cork 4 10` or `bet cork mug 2`), or `pass`.
+   Those bets are shown, which may hint at what the others laid. Glass is next, and then steel.
+4. **Roll.** The track is turned over piece by piece:
+
+       Piece 2, from bob: bagel loop (entry speed: 7 or more)
+         cork  speed 6 is TOO SLOW: it drops off the top of the loop
+         glass speed 8 -> 6, height 25    ======o
+         steel speed 9 -> 6, height 25    ======o
+
+5. **Settle.** The stakes go into the pot. A bet on the exact place is paid 4 times its stake, and
+   one that's a place away gets its stake back. If the pot can't cover that, every payout shrinks
+   in proportion, rounded down. What's left is carried over to the next round.
+
+### How a marble rolls
+
+Height is in centimeters above the table. So is speed, which is how high it could carry the marble,
+so energy is weight × (height + speed). Cork weighs 1, glass 2 and steel 3. Each starts at height
+35, and a chute brings it to the first piece at height 25 and speed 10.
+
+A piece turns its *drop* into speed, but can't drop below the tabletop, and takes its *friction* off
+the speed. Rough things slow a light marble most, and soft things a heavy one. A marble stops at a
+piece if it arrives outside the piece's *entry speed*, or would leave it with no speed. Nothing can
+stop a marble at piece 1, so whoever lays that has no sure bet.
+
+## What's proved
+
+- A marble never has more energy than its starting height gave it. It passes each piece by the
+  rules above, and stops at the first that it's too slow or too fast for, which is never piece 1.
+- Each bet is paid by the odds above, to the seat that made it. Payouts and the carried-over pot add
+  up exactly to the stakes and the pot that was carried in.
+- No chip is made or lost, nobody goes into debt, and an exact bet is paid at least its stake.
+- A player's view of the game doesn't depend on the decks, on the others' packs, hands or sealed
+  bets, or on their pieces that the reveal hasn't reached.
+- A move changes only that seat's part of the game, and a refused move changes nothing. A bet is
+  only taken on the marble that's open for betting.
+
+## What's only tested
+
+- The draft and the order of steps, and that the bets which were typed are settled on the track
+  that was laid. test/tournament.py plays many games on the built server, and audits each.
+- The wording of messages, and that each player is sent their own view.
+- Tables, keys, time limits, players who move at once or are cut off, and the server's limits.
+
+That a stake is covered when it leaves a player's chips is also checked at run time.
