@@ -59,6 +59,7 @@ fn share_out(prizes: [Int], pot: Int) -> List<Int> {
 
   var shares = List<Int>()
   for at, due in prizes {
+    // Rounding down keeps the shares so far within their part of the pot.
     invariant shares.size == at and shares.sum() * total <= prizes[..at].sum() * pot
     invariant every i in 0..at { shares[i] >= 0 and shares[i] == prizes[i] * pot / total }
 

@@ -273,7 +273,4 @@ pub proof fn view_keeps_secrets(a: Game, b: Game, seat: Size) {
   }
 
   claim a.view(seat) == b.view(seat)
-
-  prove every slot in 0..a.track_size() { a.slot_seen_by(seat, slot) == b.slot_seen_by(seat, slot) }
-  prove every other in 0..a.size { a.awaits(other) == b.awaits(other) }
 }

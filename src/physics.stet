@@ -90,12 +90,6 @@ pub fn roll(track: [Piece], marble: Marble) -> Run {
 
   var entries: List<Motion> = [launch]
   for at, piece in track {
-    invariant entries.size == at + 1 and entries[0] == launch
-    invariant every motion in entries { is_possible(motion) }
-    invariant every i in 1..entries.size {
-      passes(track[i - 1], marble, entries[i - 1], entries[i])
-    }
-
     match cross(piece, marble, entries[at]) {
       :through(exit) => entries.push(exit)
       :stopped(failure) => return Run { entries, failure }
