@@ -238,6 +238,19 @@ test "a game that everyone has left is kept as it was for five minutes" with sce
   })
 }
 
+test "the first player back in a deserted game doesn't wait for the others" with scenarios {
+  with_server(() => {
+    told = start_game()
+    _ = send("ann", answer(told[0]))
+    for name in trio {
+      close(name)
+      wait(1s)
+    }
+
+    expect send("ann", rejoin_line(told[0])).ends_with("Your move: pick PIECE\n")
+  })
+}
+
 test "someone who keeps coming and going can't flood the others, or lock them out" with scenarios {
   with_server(() => {
     sit(["dan"], "elm")

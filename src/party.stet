@@ -123,6 +123,9 @@ pub fn Party.rejoin(edit self, edit mail: List<Notice>, client: ClientId, key: S
   displaced = replace(edit @seats[at].client, client)
   @tell_all(edit mail, "{@seats[at].name} is back.\n")
   @look(edit mail, client)
+
+  // If the game was deserted, this player may have moved already, and has nobody to wait for.
+  if @contest is not none { @advance_if_all_moved(edit mail) }
   displaced
 }
 
