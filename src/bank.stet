@@ -92,6 +92,7 @@ pub fn Bank.can_afford(self, bet: Bet) -> Bool {
 
 pub fn Bank.take_bet(edit self, bet: Bet) {
   require @can_afford(bet)
+  proved require @can_afford(bet)
   claim @bets == old @bets + [bet] and @pot == old @pot and @chips.size == (old @chips).size
   claim every seat in 0..@chips.size {
     @chips[seat] == (old @chips)[seat] - if seat == bet.seat { bet.stake } else { 0 }
@@ -172,9 +173,18 @@ spec fn paid_to(seat: Int, payouts: [Payout]) -> Int {
 
 fn credit(edit chips: List<Int>, payouts: [Payout]) {
   proved require every payout in payouts { payout.bet.seat < chips.size }
+  proved require every payout in payouts { payout.paid >= 0 }
+  proved require every held in chips { held >= 0 }
   claim chips.size == (old chips).size
   claim chips.sum() == (old chips).sum() + payouts.sum(payout => payout.paid)
   claim every seat in 0..chips.size { chips[seat] == (old chips)[seat] + paid_to(seat, payouts) }
 
-  for payout in payouts { chips[payout.bet.seat] += payout.paid }
+  for at, payout in payouts {
+    invariant chips.sum() == (old chips).sum() + payouts[..at].sum(each => each.paid)
+    invariant every held in chips { held >= 0 }
+
+    prove payouts[..at + 1].sum(each => each.paid) <= payouts.sum(each => each.paid)
+    prove chips[payout.bet.seat] <= chips.sum()
+    chips[payout.bet.seat] += payout.paid
+  }
 }

@@ -6,6 +6,7 @@ import ./pieces { Marble, Piece }
 
 pub const min_players = 3
 pub const max_players = 6
+const deck_size = Piece.all.size
 
 pub type PlayerCount = Int where min_players <= it <= max_players
 
@@ -53,10 +54,51 @@ pub type Game {
   bank: Bank,
 }
   claim @players.size == @size and @decks.size == @size and @round < @size
-  claim @bank.chips.size == @size
+  claim @bank.chips.size == @size and every deck in @decks { deck.size == deck_size }
+
+  // Everyone has a piece to pick or to place when it's time, and the track is whole before any bet.
+  claim every player in @players { is_in_step(player, @players[0], @phase, pieces_each(@size)) }
+
+  // A sealed bet is its owner's, on the open marble, and they have the chips for it.
+  claim every seat in 0..@size {
+    if @players[seat].sealed_bet is some(bet) {
+      @players[seat].has_moved
+        and @phase == :betting(bet.marble)
+        and bet.seat == seat
+        and bet.stake <= @bank.chips[seat]
+    }
+  }
+
+  // No bet is left over from an earlier round.
+  claim @bank.bets.is_empty() or @phase is :betting(_) | :rolling(_)
+
+// How many of these pieces the player had when this step began.
+spec fn before_move(player: Player, held: [Piece]) -> Int {
+  held.size - if player.has_moved { 1 } else { 0 }
+}
+
+// `to_lay` is how many pieces each player lays in a round.
+spec fn is_in_step(player: Player, other: Player, phase: Phase, to_lay: Int) -> Bool {
+  match phase {
+    :drafting => {
+      player.laid.is_empty()
+        and player.pack.size + player.hand.size == to_lay + 2
+        and 0 <= before_move(player, player.hand) <= to_lay
+        and before_move(player, player.hand) == before_move(other, other.hand)
+    }
+    :building => {
+      player.hand.size + player.laid.size == to_lay + 1
+        and 0 <= before_move(player, player.laid) < to_lay
+        and before_move(player, player.laid) == before_move(other, other.laid)
+    }
+    :betting(_) => player.laid.size == to_lay
+    :rolling(_) | :settled(_) => player.laid.size == to_lay and not player.has_moved
+  }
+}
 
 pub fn Game.new(size: PlayerCount, take decks: List<List<Piece>>) -> Game {
-  require decks.size == size
+  require decks.size == size and decks.all(deck => deck.size == deck_size)
+  claim never panics
 
   players = deal(size, decks[0])
   Game { size, decks, players, bank: Bank(size) }
@@ -100,6 +142,7 @@ fn place_of(spot: Spot, track_size: Size) -> Size {
 
 pub fn Game.play(edit self, seat: Size, move: Move) {
   require seat < @size
+  claim never panics
   claim if fails { identical(self, old self) }
 
   // A move changes nothing but that player's own part of the game.
@@ -138,6 +181,7 @@ pub fn Game.play(edit self, seat: Size, move: Move) {
 // Ends this step. Anyone who hasn't moved picks or places their first piece, or doesn't bet.
 pub fn Game.advance(edit self) {
   require not @is_over()
+  claim never panics
 
   match @phase {
     :drafting => @finish_pick()
@@ -146,18 +190,23 @@ pub fn Game.advance(edit self) {
     :rolling(face_up) => @roll_on(face_up)
     :settled(_) => @begin_next_round()
   }
+}
 
-  for edit player in @players { player.has_moved = false }
+fn seat_before(seat: Size, size: Size) -> Int {
+  if seat == 0 { size - 1 } else { seat - 1 }
 }
 
 fn Game.finish_pick(edit self) {
+  proved require @phase is :drafting
+
   for edit player in @players {
     if not player.has_moved { player.hand.push(player.pack.remove(0)) }
+    player.has_moved = false
   }
 
   // Each pack goes to the next seat.
   packs = @players.map(player => copy player.pack)
-  for seat, pack in packs { @players[(seat + 1) % @size].pack = pack }
+  for seat, edit player in @players { player.pack = packs[seat_before(seat, packs.size)] }
   if @players[0].hand.size > pieces_each(@size) {
     for edit player in @players { player.pack.clear() }
     @phase = :building
@@ -165,8 +214,11 @@ fn Game.finish_pick(edit self) {
 }
 
 fn Game.finish_placing(edit self) {
+  proved require @phase is :building
+
   for edit player in @players {
     if not player.has_moved { player.laid.push(player.hand.remove(0)) }
+    player.has_moved = false
   }
 
   if @players[0].laid.size == pieces_each(@size) { @phase = :betting(:cork) }
@@ -174,8 +226,11 @@ fn Game.finish_placing(edit self) {
 
 // Stakes only leave the players' chips now, since a change in those would give a sealed bet away.
 fn Game.finish_betting(edit self, marble: Marble) {
+  proved require @phase == :betting(marble)
+
   for edit player in @players {
     if player.sealed_bet.take() is some(bet) { @bank.take_bet(bet) }
+    player.has_moved = false
   }
 
   @phase = match marble {
@@ -187,6 +242,8 @@ fn Game.finish_betting(edit self, marble: Marble) {
 
 // Turns over the next piece, or settles the bets if no marble is left to reach one.
 fn Game.roll_on(edit self, face_up: Size) {
+  proved require @phase == :rolling(face_up)
+
   stops = @stops()
   if face_up < @track_size() and Marble.all.any(marble => stops.of_marble(marble) > face_up) {
     @phase = :rolling(face_up + 1)
@@ -197,6 +254,7 @@ fn Game.roll_on(edit self, face_up: Size) {
 
 fn Game.begin_next_round(edit self) {
   require @round + 1 < @size
+  proved require @phase is :settled(_)
 
   @round += 1
   @players = deal(@size, @decks[@round])
@@ -234,6 +292,7 @@ fn Game.slot_seen_by(self, seat: Size, slot: Size) -> Slot {
 
 pub fn Game.view(self, seat: Size) -> View {
   require seat < @size
+  claim never panics
 
   // A player sees their own pieces, and another's once the reveal has reached it and not before.
   claim result.track.size == @track_size()
