@@ -4,6 +4,8 @@ import ./bank { Bank, Bet, Payout, Stake, Stops }
 import ./physics
 import ./pieces { Marble, Piece }
 
+part game_rules
+
 pub const min_players = 3
 pub const max_players = 6
 const deck_size = Piece.all.size
@@ -72,30 +74,6 @@ pub type Game {
   // No bet is left over from an earlier round.
   claim @bank.bets.is_empty() or @phase is :betting(_) | :rolling(_)
 
-// How many of these pieces the player had when this step began.
-spec fn before_move(player: Player, held: [Piece]) -> Int {
-  held.size - if player.has_moved { 1 } else { 0 }
-}
-
-// `to_lay` is how many pieces each player lays in a round.
-spec fn is_in_step(player: Player, other: Player, phase: Phase, to_lay: Int) -> Bool {
-  match phase {
-    :drafting => {
-      player.laid.is_empty()
-        and player.pack.size + player.hand.size == to_lay + 2
-        and 0 <= before_move(player, player.hand) <= to_lay
-        and before_move(player, player.hand) == before_move(other, other.hand)
-    }
-    :building => {
-      player.hand.size + player.laid.size == to_lay + 1
-        and 0 <= before_move(player, player.laid) < to_lay
-        and before_move(player, player.laid) == before_move(other, other.laid)
-    }
-    :betting(_) => player.laid.size == to_lay
-    :rolling(_) | :settled(_) => player.laid.size == to_lay and not player.has_moved
-  }
-}
-
 pub fn Game.new(size: PlayerCount, take decks: List<List<Piece>>) -> Game {
   require decks.size == size and decks.all(deck => deck.size == deck_size)
   claim never panics
@@ -144,6 +122,17 @@ pub fn Game.play(edit self, seat: Size, move: Move) {
   require seat < @size
   claim never panics
   claim if fails { identical(self, old self) }
+
+  // Every legal move is taken just as it was made, and the reply to any other keeps every secret.
+  claim if refusal_for((old self).view(seat), move) is some(refusal) {
+    fails refusal
+  } else {
+    succeeds
+  }
+
+  claim if succeeds {
+    has_made(move, (old @players)[seat], @players[seat], seat, @track_size())
+  }
 
   // A move changes nothing but that player's own part of the game.
   claim identical(self, Game { ..old self, players: @players })
