@@ -167,6 +167,18 @@ pub fn Bank.settle(edit self, stops: Stops) -> List<Payout> {
   payouts
 }
 
+// What `settle` claims, for the game's claims to name.
+pub spec fn is_settlement(was: Bank, now: Bank, stops: Stops, payouts: [Payout]) -> Bool {
+  whole_pot = was.pot + was.bets.sum(bet => bet.stake)
+  payouts.size == was.bets.size
+    and every at, payout in payouts {
+      payout.bet == was.bets[at] and is_fair(payout, was.bets, stops, whole_pot)
+    }
+    and payouts.sum(payout => payout.paid) + now.pot == whole_pot
+    and now.chips.size == was.chips.size
+    and every seat, held in now.chips { held == was.chips[seat] + paid_to(seat, payouts) }
+}
+
 spec fn paid_to(seat: Int, payouts: [Payout]) -> Int {
   payouts.sum(payout => if payout.bet.seat == seat { payout.paid } else { 0 })
 }

@@ -77,6 +77,8 @@ pub type Game {
 pub fn Game.new(size: PlayerCount, take decks: List<List<Piece>>) -> Game {
   require decks.size == size and decks.all(deck => deck.size == deck_size)
   claim never panics
+  claim result.size == size and result.decks == decks and result.round == 0
+  claim is_freshly_dealt(result)
 
   players = deal(size, decks[0])
   Game { size, decks, players, bank: Bank(size) }
@@ -96,6 +98,11 @@ fn Game.owner(self, slot: Size) -> Size { (@round + slot) % @size }
 fn Game.piece_at(self, slot: Size) -> Piece? { @players[@owner(slot)].laid.get(slot / @size) }
 
 fn Game.stops(self) -> Stops {
+  proved require @phase is :betting(_) | :rolling(_) | :settled(_)
+
+  // Each marble is rolled down the pieces that were laid, in their order around the table.
+  claim any track: List<Piece> { is_laid(self, track) and are_stops_on(track, result) }
+
   track = List.filled_by(@track_size(), slot => @piece_at(slot) else panic("the track has a gap"))
   Stops {
     cork: physics.roll(track, :cork).stop(),
@@ -171,6 +178,17 @@ pub fn Game.play(edit self, seat: Size, move: Move) {
 pub fn Game.advance(edit self) {
   require not @is_over()
   claim never panics
+  claim @size == old @size and @decks == old @decks
+
+  // Each step carries out the moves that were made in it, and leads to the step that the rules
+  // give.
+  claim match old @phase {
+    :drafting => is_after_pick(old self, self)
+    :building => is_after_placing(old self, self)
+    :betting(marble) => is_after_betting(old self, self, marble)
+    :rolling(face_up) => is_after_rolling(old self, self, face_up)
+    :settled(_) => is_next_round(old self, self)
+  }
 
   match @phase {
     :drafting => @finish_pick()
@@ -216,8 +234,16 @@ fn Game.finish_placing(edit self) {
 // Stakes only leave the players' chips now, since a change in those would give a sealed bet away.
 fn Game.finish_betting(edit self, marble: Marble) {
   proved require @phase == :betting(marble)
+  claim @decks == old @decks and is_after_betting(old self, self, marble)
 
-  for edit player in @players {
+  for seat, edit player in @players {
+    invariant @bank.bets == (old @bank).bets + sealed_bets((old @players)[..seat])
+    invariant @bank.chips.size == (old @players).size and every other, held in @bank.chips {
+      held
+        == (old @bank).chips[other]
+          - if other < seat { sealed_stake((old @players)[other]) } else { 0 }
+    }
+
     if player.sealed_bet.take() is some(bet) { @bank.take_bet(bet) }
     player.has_moved = false
   }

@@ -73,3 +73,113 @@ spec fn has_made(move: Move, was: Player, now: Player, seat: Int, track_size: In
 spec fn has_same_pieces(was: Player, now: Player) -> Bool {
   now.pack == was.pack and now.hand == was.hand and now.laid == was.laid
 }
+
+// Each seat has its own part of this round's deck, and nothing else.
+spec fn is_freshly_dealt(game: Game) -> Bool {
+  pack_size = pieces_each(game.size) + 2
+  game.phase is :drafting and every seat, player in game.players {
+    player.pack == game.decks[game.round][seat * pack_size..(seat + 1) * pack_size]
+      and player.hand.is_empty()
+      and not player.has_moved
+  }
+}
+
+spec fn is_next_round(was: Game, now: Game) -> Bool {
+  now.round == was.round + 1 and is_freshly_dealt(now) and identical(now.bank, was.bank)
+}
+
+// Whoever didn't pick takes the first piece, and then each pack goes to the next seat.
+spec fn is_after_pick(was: Game, now: Game) -> Bool {
+  now.round == was.round
+    and identical(now.bank, was.bank)
+    and now.size == was.size
+    and every seat, player in was.players {
+      hand = if player.has_moved { player.hand } else { player.hand + player.pack[..1] }
+      pack = if player.has_moved { player.pack } else { player.pack[1..] }
+      next_seat = if seat + 1 == was.size { 0 } else { seat + 1 }
+      now.players[seat].hand == hand
+        and not now.players[seat].has_moved
+        and if hand.size > pieces_each(was.size) {
+          now.phase is :building
+            and now.players[seat].laid.is_empty()
+            and now.players[seat].pack.is_empty()
+        } else {
+          now.phase is :drafting and now.players[next_seat].pack == pack
+        }
+    }
+}
+
+// Whoever didn't place a piece lays their first.
+spec fn is_after_placing(was: Game, now: Game) -> Bool {
+  now.round == was.round
+    and identical(now.bank, was.bank)
+    and now.size == was.size
+    and every seat, player in was.players {
+      laid = if player.has_moved { player.laid } else { player.laid + player.hand[..1] }
+      hand = if player.has_moved { player.hand } else { player.hand[1..] }
+      now.players[seat].laid == laid
+        and now.players[seat].hand == hand
+        and not now.players[seat].has_moved
+        and if laid.size == pieces_each(was.size) {
+          now.phase == :betting(:cork)
+        } else {
+          now.phase is :building
+        }
+    }
+}
+
+spec fn sealed_bets(players: [Player]) -> [Bet] {
+  players.flat_map(player => if player.sealed_bet is some(bet) { [bet] } else { [] })
+}
+
+spec fn sealed_stake(player: Player) -> Int {
+  if player.sealed_bet is some(bet) { bet.stake } else { 0 }
+}
+
+// The bank takes each sealed bet once, and no other, and each player pays their own stake.
+spec fn is_after_betting(was: Game, now: Game, marble: Marble) -> Bool {
+  has_same_track(was, now)
+    and now.bank.bets == was.bank.bets + sealed_bets(was.players)
+    and now.bank.pot == was.bank.pot
+    and every seat, player in was.players {
+      now.bank.chips[seat] == was.bank.chips[seat] - sealed_stake(player)
+        and not now.players[seat].has_moved
+    }
+    and match marble {
+      :cork => now.phase == :betting(:glass)
+      :glass => now.phase == :betting(:steel)
+      :steel => now.phase == :rolling(0)
+    }
+}
+
+spec fn has_same_track(was: Game, now: Game) -> Bool {
+  now.size == was.size
+    and now.round == was.round
+    and every seat, player in was.players { has_same_pieces(player, now.players[seat]) }
+}
+
+// `track` goes around the table from this round's first seat, a piece from each player in turn.
+spec fn is_laid(game: Game, track: [Piece]) -> Bool {
+  track.size == game.size * pieces_each(game.size) and every slot, piece in track {
+    game.players[(game.round + slot) % game.size].laid.get(slot / game.size) == piece
+  }
+}
+
+spec fn are_stops_on(track: [Piece], stops: Stops) -> Bool {
+  stops.cork == physics.roll(track, :cork).stop()
+    and stops.glass == physics.roll(track, :glass).stop()
+    and stops.steel == physics.roll(track, :steel).stop()
+}
+
+// The next piece is turned over if any marble reaches it. Otherwise the bets that the bank took are
+// settled, by where the marbles stop on the track that was laid.
+spec fn is_after_rolling(was: Game, now: Game, face_up: Int) -> Bool {
+  stops = was.stops()
+  farthest = max(stops.cork, max(stops.glass, stops.steel))
+  has_same_track(was, now)
+    and if face_up < min(farthest, was.track_size()) {
+      now.phase is :rolling(shown) and shown == face_up + 1 and identical(now.bank, was.bank)
+    } else {
+      now.phase is :settled(payouts) and bank.is_settlement(was.bank, now.bank, stops, payouts)
+    }
+}
