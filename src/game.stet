@@ -71,6 +71,8 @@ pub type Game {
     }
   }
 
+  claim if @phase is :rolling(face_up) { face_up <= @size * pieces_each(@size) }
+
   // No bet is left over from an earlier round.
   claim @bank.bets.is_empty() or @phase is :betting(_) | :rolling(_)
 
@@ -142,6 +144,7 @@ pub fn Game.play(edit self, seat: Size, move: Move) {
   }
 
   // A move changes nothing but that player's own part of the game.
+  claim @step() == (old self).step()
   claim identical(self, Game { ..old self, players: @players })
   claim every other in 0..@size {
     if other != seat { @players[other] == (old @players)[other] }
@@ -179,6 +182,10 @@ pub fn Game.advance(edit self) {
   require not @is_over()
   claim never panics
   claim @size == old @size and @decks == old @decks
+
+  // Every step brings the end closer, and then everyone has a move again if the phase takes any.
+  claim (old self).step() < @step() < most_steps * @size
+  claim every seat in 0..@size { @awaits(seat) == @takes_moves() }
 
   // Each step carries out the moves that were made in it, and leads to the step that the rules
   // give.

@@ -26,6 +26,21 @@ spec fn is_in_step(player: Player, other: Player, phase: Phase, to_lay: Int) -> 
   }
 }
 
+// A round has at most 5 picks, 4 placings, 3 bets, 13 steps of the reveal and a settlement.
+const most_steps = 26
+
+// A number for the step that the game is at. A round that has fewer steps skips some numbers.
+pub spec fn Game.step(self) -> Int {
+  first = @players[0]
+  most_steps * @round + match @phase {
+    :drafting => before_move(first, first.hand)
+    :building => 5 + before_move(first, first.laid)
+    :betting(marble) => 9 + Int(marble)
+    :rolling(face_up) => 12 + face_up
+    :settled(_) => 25
+  }
+}
+
 // Why a move is refused, if it is. It's worked out from the mover's view alone, so a refusal can't
 // give away anything that the view doesn't.
 spec fn refusal_for(view: View, move: Move) -> Refusal? {

@@ -251,6 +251,56 @@ test "the first player back in a deserted game doesn't wait for the others" with
   })
 }
 
+test "whatever a player does instead of moving, their time is up when it would have been"
+    with scenarios {
+  with_server(() => {
+    told = start_game()
+    for at in [0, 2] { _ = send(trio[at], answer(told[at])) }
+    wait(45s)
+
+    rejoin = rejoin_line(told[1])
+    match each("redial", "take over", "chatter") {
+      "redial" => {
+        close("cleo")
+        expect send("new", rejoin_line(told[2])).contains("cleo is back")
+      }
+      "take over" => { expect send("new", rejoin).contains("bob is back") }
+      else => _ = send("bob", "look\npass\nstart\n{rejoin}join elm bob\nhelp\ndance\n")
+    }
+
+    wait(42s)
+    expect not receive("ann").contains("Time's up")
+    wait(3s)
+    expect receive("ann").starts_with("Time's up for bob.\n")
+  })
+}
+
+test "each move gets the move time, each piece the reveal time, and the scores four times that"
+    with scenarios {
+  with_server(() => {
+    _ = start_game()
+
+    // Five picks, four pieces and three bets lead up to the reveal.
+    for _ in 0..12 {
+      wait(88s)
+      expect receive("ann") == ""
+      expect 1500ms <= time_until("Time's up for ann, bob, cleo.") <= 2500ms
+    }
+
+    expect 1500ms <= time_until("Piece 1, ") <= 2500ms
+    expect 1500ms <= time_until("Piece 2, ") <= 2500ms
+    _ = time_until("Staked 0, ")
+    expect 7500ms <= time_until("=== Round 2 of 3 ===") <= 8500ms
+  })
+}
+
+// How long it is before ann is told `news`.
+fn time_until(news: Str) -> Duration {
+  since = checkpoint()
+  while not receive("ann").contains(news) { expect checkpoint().at - since.at < 60_000 }
+  Duration.from_ms(checkpoint().at - since.at)
+}
+
 test "someone who keeps coming and going can't flood the others, or lock them out" with scenarios {
   with_server(() => {
     sit(["dan"], "elm")

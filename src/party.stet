@@ -8,6 +8,8 @@ import ./game { Game, Move, Phase, PlayerCount }
 import ./pieces { Piece }
 import ./story
 
+part party_rules
+
 const time_to_come_back = 5m
 
 // Everyone is told of each arrival, so a flood of them could fill the others' outboxes and cut them
@@ -52,6 +54,12 @@ pub type Party {
   contest: Contest? = none,
 }
   claim @seats.size <= game.max_players
+  claim if @contest is some(contest) {
+    contest.game.size == @seats.size and not contest.game.is_over()
+  }
+
+  // Nothing that anyone does buys more time for a step, or takes any away.
+  claim every method except [set_deadline, begin_step] { keeps_deadline(old self, self) }
 
 pub fn Party.new(table_name: Name, pace: Pace) -> Party {
   Party { table_name, pace, joins: no_arrivals() }
@@ -65,11 +73,17 @@ fn count_arrival(edit arrivals: Bucket) {
 
 pub fn Party.is_finished(self) -> Bool { @seats.is_empty() }
 
-pub fn Party.is_deserted(self) -> Bool { @seats.all(seat => seat.client is none) }
+pub fn Party.is_deserted(self) -> Bool {
+  claim result == not has_anyone(self)
+
+  @seats.all(seat => seat.client is none)
+}
 
 fn Party.names(self) -> List<Text> { @seats.map(seat => Text(seat.name)) }
 
 fn Party.seat_of(self, client: ClientId) -> Size {
+  claim result < @seats.size and @seats[result].client == client
+
   @seats.find_where(seat => seat.client == client) else panic("the client isn't at this table")
 }
 
@@ -102,6 +116,9 @@ pub fn Party.join(edit self, edit mail: List<Notice>, client: ClientId, name: Na
 }
 
 pub fn Party.leave(edit self, edit mail: List<Notice>, client: ClientId) {
+  claim not is_held_up(self)
+  claim waits_for_others(old self, self, client)
+
   at = @seat_of(client)
   if @contest is none {
     seat = @seats.remove(at)
@@ -116,6 +133,9 @@ pub fn Party.leave(edit self, edit mail: List<Notice>, client: ClientId) {
 // Returns the client that had the seat until now, since a dead connection can take minutes to
 // notice, and its player shouldn't have to wait for that.
 pub fn Party.rejoin(edit self, edit mail: List<Notice>, client: ClientId, key: Str) -> ClientId? {
+  claim if succeeds { not is_held_up(self) }
+  claim waits_for_others(old self, self, client)
+
   at = @seats.find_where(seat => sha256.constant_time_eq(seat.key, key)) else fail Refusal.wrong_key
   count_arrival(edit @seats[at].rejoins)
 
@@ -162,6 +182,9 @@ pub fn Party.start(edit self, edit mail: List<Notice>, client: ClientId) {
 }
 
 pub fn Party.play(edit self, edit mail: List<Notice>, client: ClientId, move: Move) {
+  claim if succeeds { not is_held_up(self) }
+  claim waits_for_others(old self, self, client)
+
   seat = @seat_of(client)
   edit contest = @contest else fail Refusal.no_game
   contest.game.play(seat, move)
@@ -176,6 +199,8 @@ fn Party.game(self) -> read Game { (@contest else panic("no game is under way"))
 
 // Nobody waits for a player who has gone.
 fn Party.awaited_names(self) -> List<Text> {
+  claim result.is_empty() == not awaits_anyone(self)
+
   var names = List<Text>()
   for at, seat in @seats {
     if seat.client is not none and @game().awaits(at) { names.push(seat.name) }
@@ -185,6 +210,9 @@ fn Party.awaited_names(self) -> List<Text> {
 }
 
 fn Party.advance_if_all_moved(edit self, edit mail: List<Notice>) {
+  claim not is_held_up(self)
+  claim identical(self, old self) or (has_moved_on(old self, self) and has_all_moves(old self))
+
   if @game().takes_moves() and @awaited_names().is_empty() { @advance(edit mail) }
 }
 
@@ -194,6 +222,10 @@ pub fn Party.is_due(self, now: MonotonicTime) -> Bool {
 
 // Moves the game on, if its deadline has passed.
 pub fn Party.keep_time(edit self, edit mail: List<Notice>) {
+  claim any Clock.monotonic() returned now {
+    has_moved_on(old self, self) == (old self).is_due(now)
+  }
+
   if not @is_due(Clock.monotonic()) { return }
   if @is_deserted() { return @end_game(edit mail) }
 
@@ -203,12 +235,25 @@ pub fn Party.keep_time(edit self, edit mail: List<Notice>) {
 }
 
 fn Party.advance(edit self, edit mail: List<Notice>) {
+  claim has_moved_on(old self, self) and not is_held_up(self)
+
   var next = copy @game()
   next.advance()
   @begin_step(edit mail, next)
 }
 
 fn Party.begin_step(edit self, edit mail: List<Notice>, take next: Game) {
+  proved require next.size == @seats.size
+
+  // Each step gets the time that's set for it, from when it begins.
+  claim if not next.is_over() {
+    @contest is some(contest)
+      and identical(contest.game, next)
+      and any Clock.monotonic() returned now {
+        contest.deadline == now + @pace.time_for(next.phase)
+      }
+  }
+
   names = @names()
   @tell_each(edit mail, seat => story.news(next.view(seat), names))
   if next.is_over() {
