@@ -58,6 +58,9 @@ pub type Party {
     contest.game.size == @seats.size and not contest.game.is_over()
   }
 
+  // During a game, only `rejoin` puts anyone in a seat, and no key changes.
+  claim every method except [rejoin] { keeps_seats(old self, self) }
+
   // Nothing that anyone does buys more time for a step, or takes any away.
   claim every method except [set_deadline, begin_step] { keeps_deadline(old self, self) }
 
@@ -106,6 +109,16 @@ fn Party.roll_call(self) -> Text {
 }
 
 pub fn Party.join(edit self, edit mail: List<Notice>, client: ClientId, name: Name) {
+  // A seat's key is 16 bytes that were drawn for it alone, and nobody else's seat changes.
+  claim if succeeds {
+    @seats.size == (old @seats).size + 1
+      and identical(@seats[..@seats.size - 1], old @seats)
+      and @seats[@seats.size - 1].client == client
+      and any Random.bytes(count) returned drawn {
+        count == 16 and @seats[@seats.size - 1].key == codec.hex(drawn)
+      }
+  }
+
   if @contest is not none { fail Refusal.game_under_way }
   if @seats.size == game.max_players { fail Refusal.table_full }
   if @seats.any(seat => seat.name == name) { fail Refusal.name_taken }
@@ -133,6 +146,9 @@ pub fn Party.leave(edit self, edit mail: List<Notice>, client: ClientId) {
 // Returns the client that had the seat until now, since a dead connection can take minutes to
 // notice, and its player shouldn't have to wait for that.
 pub fn Party.rejoin(edit self, edit mail: List<Notice>, client: ClientId, key: Str) -> ClientId? {
+  // It takes a seat's whole key to get that seat, and no other changes hands.
+  claim if not (old @seats).any(seat => seat.key == key) { fails :wrong_key }
+  claim if succeeds { is_taken_by_key(old self, self, client, key) }
   claim if succeeds { not is_held_up(self) }
   claim waits_for_others(old self, self, client)
 
@@ -166,12 +182,23 @@ pub fn Party.look(self, edit mail: List<Notice>, client: ClientId) {
 
 // This doesn't use a seeded generator, since players could work out its later shuffles.
 fn shuffled_deck() -> List<Piece> {
+  claim is_permutation(result, Piece.all)
+
+  // There are as many ways for the draws to go as there are orders for the deck.
+  claim Random.below.calls.map(call => call.args.n) == range_list(2, Piece.all.size + 1)
+
   var deck = copy Piece.all[..]
   for at in 1..deck.size { deck.swap(at, Random.below(at + 1)) }
   deck
 }
 
 pub fn Party.start(edit self, edit mail: List<Notice>, client: ClientId) {
+  // Each round's deck comes from a shuffle of its own.
+  claim before Game.new(_, decks) {
+    shuffled_deck.calls.size == decks.size
+      and every at, deck in decks { shuffled_deck.calls[at].result == deck }
+  }
+
   if @contest is not none { fail Refusal.game_under_way }
   size = PlayerCount.of(@seats.size) else fail Refusal.too_few_players
 
@@ -182,6 +209,11 @@ pub fn Party.start(edit self, edit mail: List<Notice>, client: ClientId) {
 }
 
 pub fn Party.play(edit self, edit mail: List<Notice>, client: ClientId, move: Move) {
+  // The move is made as it was given, and for the seat that the client is in.
+  claim before Game.play(_, seat, made) {
+    (old @seats).get(seat)?.client == client and made == move
+  }
+
   claim if succeeds { not is_held_up(self) }
   claim waits_for_others(old self, self, client)
 

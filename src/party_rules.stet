@@ -41,3 +41,20 @@ spec fn waits_for_others(was: Party, now: Party, client: ClientId) -> Bool {
     }
   }
 }
+
+spec fn keeps_seats(was: Party, now: Party) -> Bool {
+  if was.contest is not none and now.contest is not none {
+    now.seats.size == was.seats.size and every at, seat in now.seats {
+      seat.key == was.seats[at].key and (seat.client is none or seat.client == was.seats[at].client)
+    }
+  }
+}
+
+spec fn is_taken_by_key(was: Party, now: Party, client: ClientId, key: Str) -> Bool {
+  now.seats.size == was.seats.size
+    and (any seat in now.seats { seat.key == key and seat.client == client })
+    and every at, seat in now.seats {
+      seat.key == was.seats[at].key
+        and (seat.client == was.seats[at].client or (seat.key == key and seat.client == client))
+    }
+}

@@ -1,0 +1,55 @@
+import ./pieces { Piece }
+
+// Each count is 100 on average, and a fair shuffle seldom gets even 40 away from that.
+test "any piece is as likely as another at each place in a deck" {
+  var counts = Map<(Size, Piece), Int>()
+  for _ in 0..2400 {
+    for at, piece in shuffled_deck() { counts.increment((at, piece)) }
+  }
+
+  expect counts.size == 24 * 24
+  expect counts.all((_, count) => 50 < count < 150)
+}
+
+// The clients are numbered by their seats.
+fn party_of(size: PlayerCount) -> Party {
+  var party = Party("oak", Pace { move_time: 90s, reveal_time: 2s }), mail = List<Notice>()
+  for seat in 0..size { party.join(edit mail, ClientId(seat), "p{seat}") }
+  party
+}
+
+test "no pack is dealt again, in a later round or in the table's next game" {
+  var party = party_of(3), mail = List<Notice>(), packs = List<List<Piece>>()
+  for _ in 0..2 {
+    party.start(edit mail, ClientId(0))
+    while party.contest is not none {
+      for seat in 0..3 {
+        view = party.game().view(seat)
+        if view.phase is :drafting and view.hand.is_empty() { packs.push(view.pack) }
+      }
+
+      party.advance(edit mail)
+    }
+  }
+
+  expect packs.size == 18 and Set.of(packs).size == 18
+}
+
+test "each player is told their own key, and no other" {
+  size = each(3, 4, 5, 6)
+  var party = party_of(size), mail = List<Notice>()
+  party.start(edit mail, ClientId(0))
+  for seat in party.seats {
+    expect mail.filter(notice => notice.text.contains(seat.key)).map(notice => notice.to)
+      == [seat.client else panic("nobody has left")]
+  }
+}
+
+test "a key that's nearly right, or is from another table with the same names, takes no seat" {
+  var party = party_of(3), mail = List<Notice>()
+  party.start(edit mail, ClientId(0))
+  key = party.seats[1].key
+  guess = each("", key[..31], key[1..], "{key}0", "p1", party_of(3).seats[1].key)
+  expect party.rejoin(edit mail, ClientId(9), guess) fails :wrong_key
+  expect party.rejoin(edit mail, ClientId(9), key) == ClientId(1)
+}
