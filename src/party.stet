@@ -160,6 +160,10 @@ pub fn Party.rejoin(edit self, edit mail: List<Notice>, client: ClientId, key: S
   @tell_all(edit mail, "{@seats[at].name} is back.\n")
   @look(edit mail, client)
 
+  // Coming back makes no move, and leaves everyone else where they were.
+  prove not has_moved_on(old self, self)
+  prove if has_all_moves(self) { has_others_moves(old self, client) }
+
   // If the game was deserted, this player may have moved already, and has nobody to wait for.
   if @contest is not none { @advance_if_all_moved(edit mail) }
   displaced
@@ -171,6 +175,17 @@ fn Party.set_deadline(edit self, from_now: Duration) {
 }
 
 pub fn Party.look(self, edit mail: List<Notice>, client: ClientId) {
+  // It only tells the client, and only what's in the view from their seat.
+  claim mail.size == (old mail).size + 1
+    and mail[..mail.size - 1] == old mail
+    and mail[mail.size - 1].to == client
+  claim if @contest is some(contest) {
+    any at, seat in @seats {
+      seat.client == client
+        and mail[mail.size - 1].text == story.overview(contest.game.view(at), @names())
+    }
+  }
+
   text = if @contest is some(contest) {
     story.overview(contest.game.view(@seat_of(client)), @names())
   } else {
@@ -209,6 +224,21 @@ pub fn Party.start(edit self, edit mail: List<Notice>, client: ClientId) {
 }
 
 pub fn Party.play(edit self, edit mail: List<Notice>, client: ClientId, move: Move) {
+  // The others are told nothing of a move, only the news in their own views if it ends the step.
+  claim if fails {
+    mail == old mail
+  } else {
+    sent = (old mail).size
+    mail.size > sent
+      and mail[..sent] == old mail
+      and mail[sent].to == client
+      and if has_moved_on(old self, self) {
+        is_news(self, mail[sent + 1..])
+      } else {
+        mail.size == sent + 1
+      }
+  }
+
   // The move is made as it was given, and for the seat that the client is in.
   claim before Game.play(_, seat, made) {
     (old @seats).get(seat)?.client == client and made == move
@@ -244,6 +274,12 @@ fn Party.awaited_names(self) -> List<Text> {
 fn Party.advance_if_all_moved(edit self, edit mail: List<Notice>) {
   claim not is_held_up(self)
   claim identical(self, old self) or (has_moved_on(old self, self) and has_all_moves(old self))
+  claim (old mail).is_prefix_of(mail)
+  claim if has_moved_on(old self, self) {
+    is_news(self, mail[(old mail).size..])
+  } else {
+    mail == old mail
+  }
 
   if @game().takes_moves() and @awaited_names().is_empty() { @advance(edit mail) }
 }
@@ -268,6 +304,8 @@ pub fn Party.keep_time(edit self, edit mail: List<Notice>) {
 
 fn Party.advance(edit self, edit mail: List<Notice>) {
   claim has_moved_on(old self, self) and not is_held_up(self)
+  claim (old mail).is_prefix_of(mail)
+  claim if has_all_moves(old self) { is_news(self, mail[(old mail).size..]) }
 
   var next = copy @game()
   next.advance()
@@ -276,6 +314,10 @@ fn Party.advance(edit self, edit mail: List<Notice>) {
 
 fn Party.begin_step(edit self, edit mail: List<Notice>, take next: Game) {
   proved require next.size == @seats.size
+
+  // Until the game is over, each player is only sent the news in their own view.
+  claim (old mail).is_prefix_of(mail)
+  claim if not next.is_over() { is_news(self, mail[(old mail).size..]) }
 
   // Each step gets the time that's set for it, from when it begins.
   claim if not next.is_over() {

@@ -33,13 +33,16 @@ spec fn has_all_moves(party: Party) -> Bool {
 // Someone is there, and the game is only waiting for players who have gone.
 spec fn is_held_up(party: Party) -> Bool { has_anyone(party) and has_all_moves(party) }
 
+// Everyone who is there has moved, except perhaps `client`.
+spec fn has_others_moves(party: Party, client: ClientId) -> Bool {
+  party.contest is some(contest) and contest.game.takes_moves() and every at, seat in party.seats {
+    seat.client is none or seat.client == client or not contest.game.awaits(at)
+  }
+}
+
 // What `client` does can't end a step in which someone else who is there has yet to move.
 spec fn waits_for_others(was: Party, now: Party, client: ClientId) -> Bool {
-  if was.contest is some(contest) and has_moved_on(was, now) {
-    contest.game.takes_moves() and every at, seat in was.seats {
-      seat.client is none or seat.client == client or not contest.game.awaits(at)
-    }
-  }
+  if has_moved_on(was, now) { has_others_moves(was, client) }
 }
 
 spec fn keeps_seats(was: Party, now: Party) -> Bool {
@@ -57,4 +60,13 @@ spec fn is_taken_by_key(was: Party, now: Party, client: ClientId, key: Str) -> B
       seat.key == was.seats[at].key
         and (seat.client == was.seats[at].client or (seat.key == key and seat.client == client))
     }
+}
+
+// Each of these notices is made from the view of the player that it's sent to.
+spec fn is_news(party: Party, notices: [Notice]) -> Bool {
+  party.contest is some(contest) and every notice in notices {
+    any at, seat in party.seats {
+      seat.client == notice.to and notice.text == story.news(contest.game.view(at), party.names())
+    }
+  }
 }
