@@ -1,0 +1,180 @@
+// These tests play a round twice or more, with only bob's secrets changed, and compare every byte
+// that anyone else is sent.
+import clock { FakeRandom }
+import ./game { PlayerCount }
+import ./party { Pace }
+import ./pieces { Marble }
+
+const names: List<Text> = ["ann", "bob", "cleo", "dan", "eve", "fay"]
+const pace = Pace { move_time: 90s, reveal_time: 2s }
+
+fn connect() -> ClientId { shared_state.change(Shared, (state, _) => state.connect()) }
+
+fn receive(client: ClientId) -> Text {
+  shared_state.change(Shared, (state, _) => state.take_outbox(client)).text
+}
+
+fn send(client: ClientId, line: Str) -> Text {
+  handle_line(client, line)
+  receive(client)
+}
+
+// Returns the players in the order of their seats, so that bob is at 1.
+fn start_game(size: PlayerCount) -> List<ClientId> {
+  players = List.filled_by(size, _ => connect())
+  for seat, player in players { handle_line(player, "join oak {names[seat]}") }
+  handle_line(players[0], "start")
+  players
+}
+
+// Every line that answers the prompt at the end of `screen`.
+fn legal_moves(screen: Str) -> List<Text> {
+  match (screen.lines().last() else "").words().list() {
+    ["Your", "move:", "bet", marble, ..] => {
+      spots = if screen.contains("SPOT is 1 to 10 ") { 10 } else { 12 }
+      var lines: List<Text> = ["pass"]
+      for stake in 1..=10 {
+        lines.push("bet {marble} mug {stake}")
+        for spot in 1..=spots { lines.push("bet {marble} {spot} {stake}") }
+      }
+
+      lines
+    }
+    ["Your", "move:", verb, "PIECE"] => {
+      on_offer = Piece.all.filter(piece => screen.contains("\n  {piece.name} "))
+      on_offer.map(piece => "{verb} {piece.name}")
+    }
+    else => []
+  }
+}
+
+// Has a player try each command and each piece that won't make a move, and returns the replies.
+fn snoop(client: ClientId) -> Text {
+  var told = send(client, "look")
+  legal = legal_moves(told)
+  var lines: List<Text> = ["start", "pieces", "help", "pass", "join oak zed", "rejoin oak bob"]
+  for piece in Piece.all { lines.append(["pick {piece.name}", "place {piece.name}"]) }
+  for marble in Marble.all {
+    lines.append(["bet {marble.name} 7 7", "bet {marble.name} 13 1"])
+  }
+
+  for line in lines {
+    if not legal.has(line) { told += send(client, line) }
+  }
+
+  told
+}
+
+// Makes one of a player's legal moves, and returns all that they're told.
+fn choose(client: ClientId, choice: Int) -> Text {
+  screen = send(client, "look")
+  legal = legal_moves(screen)
+  screen + send(client, legal[choice % legal.size])
+}
+
+// Runs `scene`, and then puts the kitchen back as it was.
+fn imagine(scene: fn() -> Text) -> Text {
+  before = shared_state.read(Shared, state => copy state)
+  told = scene()
+  shared_state.change(Shared, (state, _) => { state = copy before })
+  told
+}
+
+test "until a step ends, everyone else is told the same whichever move bob makes"
+    with Shared = kitchen.new(pace) {
+  players = start_game(3)
+  (ann, bob, cleo, stranger) = (players[0], players[1], players[2], connect())
+
+  // Five picks, four pieces and three bets lead up to the reveal.
+  for _ in 0..12 {
+    outcomes = legal_moves(send(bob, "look")).map(line => imagine(() => {
+      expect not send(bob, line).contains("Sorry")
+      snoop(ann) + choose(ann, 0) + send(cleo, "look") + send(stranger, "join oak zed")
+    }))
+
+    expect outcomes.size >= 2 and Set.of(outcomes).size == 1
+    for player in players { _ = choose(player, 1) }
+  }
+
+  expect receive(ann).contains("The marbles leave the chute")
+}
+
+type Choice = Int where 0 <= it < 131
+
+// What bob can choose without changing what anyone else may see before the reveal: his last pick,
+// whose pack isn't passed on, and the order in which he lays his pieces.
+data Secrets { last_pick: Choice, placings: [Choice; 4] }
+
+// What happens to ann or bob in a step, besides their moves.
+type Mishap = no_mishap | ann_rejoins | bob_rejoins | ann_runs_out_of_time
+
+fn rejoin_line(told: Str) -> Text {
+  Text((told.cut_text("If you're cut off, type: ").1 else panic("no key was given")).cut('\n').0)
+}
+
+// Stops as soon as time is called, so that several steps that time out don't run on into the
+// reveal.
+fn run_out_of_time(client: ClientId) -> Text {
+  _ = tasks.sleep(pace.move_time)
+  _ = tasks.within(150ms, kitchen.keep_time)
+  told = receive(client)
+  expect told.starts_with("Time's up for ann.")
+  told
+}
+
+// Plays up to the reveal, and returns all that the players other than bob are told.
+fn told_to_others(size: PlayerCount, secrets: Secrets, mishaps: [Mishap; 12]) -> Text {
+  players = start_game(size)
+  (ann, bob) = (players[0], players[1])
+  var told = receive(ann)
+  (anns_line, bobs_line) = (rejoin_line(told), rejoin_line(receive(bob)))
+  to_lay = match size {
+    3 => 4
+    4 => 3
+    else => 2
+  }
+
+  for step in 0..2 * to_lay + 4 {
+    choice = if step == to_lay {
+      secrets.last_pick
+    } else if to_lay < step <= 2 * to_lay {
+      secrets.placings[step - to_lay - 1]
+    } else {
+      1
+    }
+
+    _ = choose(bob, choice)
+    if mishaps[step] is :ann_rejoins { told += send(ann, "leave") + send(ann, anns_line) }
+    if mishaps[step] is :bob_rejoins { _ = send(bob, "leave") + send(bob, bobs_line) }
+    told += snoop(ann)
+    for player in players[2..] { told += choose(player, step) }
+    if mishaps[step] is :ann_runs_out_of_time {
+      told += run_out_of_time(ann)
+    } else {
+      told += choose(ann, step)
+    }
+  }
+
+  for player in players {
+    if player != bob { told += receive(player) }
+  }
+
+  told
+}
+
+test "until the reveal, everyone else is told the same whichever pieces bob keeps and lays" (
+  size: PlayerCount,
+  seed: u32,
+  one: Secrets,
+  another: Secrets,
+  mishaps: [Mishap; 12],
+) {
+  worlds = [one, another].map(secrets => {
+    with Random = FakeRandom { seed } {
+      with Shared = kitchen.new(pace) { told_to_others(size, secrets, mishaps) }
+    }
+  })
+
+  expect worlds[0].contains("The marbles leave the chute") and not worlds[0].contains("Piece 1, ")
+  expect worlds[0] == worlds[1]
+}
