@@ -1,5 +1,5 @@
-// These tests play a round twice or more, with only bob's secrets changed, and compare every byte
-// that anyone else is sent.
+// These tests play a round twice or more, with only one player's secrets changed, and compare
+// every byte that anyone else is sent.
 import clock { FakeRandom }
 import ./game { PlayerCount }
 import ./party { Pace }
@@ -80,23 +80,31 @@ fn imagine(scene: fn() -> Text) -> Text {
   told
 }
 
-test "until a step ends, everyone else is told the same whichever move bob makes"
+fn rejoin_line(told: Str) -> Text {
+  Text((told.cut_text("If you're cut off, type: ").1 else panic("no key was given")).cut('\n').0)
+}
+
+test "until a step ends, everyone else is told the same whichever move a player makes"
     with Shared = kitchen.new(pace) {
   players = start_game(3)
-  (ann, bob, cleo, stranger) = (players[0], players[1], players[2], connect())
+  seat = each(0..3)
+  (mover, snooper, slow) = (players[seat], players[(seat + 1) % 3], players[(seat + 2) % 3])
+  (rejoin, stranger) = (rejoin_line(receive(mover)), connect())
 
   // Five picks, four pieces and three bets lead up to the reveal.
   for _ in 0..12 {
-    outcomes = legal_moves(send(bob, "look")).map(line => imagine(() => {
-      expect not send(bob, line).contains("Sorry")
-      snoop(ann) + choose(ann, 0) + send(cleo, "look") + send(stranger, "join oak zed")
+    outcomes = legal_moves(send(mover, "look")).map(line => imagine(() => {
+      expect not send(mover, line).contains("Sorry")
+      expect (send(mover, "leave") + send(mover, rejoin)).contains(" is back.")
+      told = snoop(snooper) + choose(snooper, 0)
+      told + send(slow, "look") + send(stranger, "join oak zed")
     }))
 
     expect outcomes.size >= 2 and Set.of(outcomes).size == 1
     for player in players { _ = choose(player, 1) }
   }
 
-  expect receive(ann).contains("The marbles leave the chute")
+  expect receive(players[0]).contains("The marbles leave the chute")
 }
 
 type Choice = Int where 0 <= it < 131
@@ -107,10 +115,6 @@ data Secrets { last_pick: Choice, placings: [Choice; 4] }
 
 // What happens to ann or bob in a step, besides their moves.
 type Mishap = no_mishap | ann_rejoins | bob_rejoins | ann_runs_out_of_time
-
-fn rejoin_line(told: Str) -> Text {
-  Text((told.cut_text("If you're cut off, type: ").1 else panic("no key was given")).cut('\n').0)
-}
 
 // Stops as soon as time is called, so that several steps that time out don't run on into the
 // reveal.
