@@ -144,7 +144,11 @@ pub fn keep_time() {
       tasks.isolated(() => keep_time_at(table_name)) catch why {
         if tasks.is_canceled() { return }
         Log.line("calling off a game: {why}")
-        call_off(table_name)
+
+        // This can panic too, as any change does when memory is short. The next tick tries again.
+        tasks.isolated(() => call_off(table_name)) catch why_not {
+          Log.line("couldn't call off a game: {why_not}")
+        }
       }
     }
   }

@@ -1,3 +1,5 @@
+import sim
+import system { FakeLog }
 import ./game { Move }
 
 fn new_kitchen() -> Kitchen { Kitchen { pace: Pace { move_time: 90s, reveal_time: 2s } } }
@@ -121,4 +123,31 @@ fn Kitchen.let_time_pass(edit self, edit tx: Tx) {
       @change_party(edit tx, table_name, (party, mail) => party.keep_time(edit mail))
     }
   }
+}
+
+fn start_game_at(table_name: Name) -> List<ClientId> {
+  shared_state.change(Shared, (state, tx) => state.start_game(edit tx, table_name))
+}
+
+fn told(client: ClientId) -> Text {
+  shared_state.change(Shared, (state, _) => state.take_outbox(client)).text
+}
+
+test "however many games run out of time at once, each moves on at the next tick"
+    with Shared = shared_state.new(new_kitchen(), Kitchen.visit_tables) {
+  tables = List.filled_by(200, n => start_game_at("t{n}"))
+  _ = tasks.within(90s + 2 * tick, keep_time)
+  expect tables.all(players => told(players[0]).count("Time's up") == 1)
+}
+
+test "a game that can't even be called off doesn't stop the others"
+    with Shared = shared_state.new(new_kitchen(), Kitchen.visit_tables), Log = FakeLog {} {
+  (broken, sound) = (start_game_at("broken"), start_game_at("sound"))
+
+  // Anything that's told to this table now panics.
+  sim.allow_panics(10)
+  shared_state.change(Shared, (state, _) => state.clients.remove(broken[0]))
+  _ = tasks.within(90s + 2 * tick, keep_time)
+  expect told(sound[0]).count("Time's up") == 1
+  expect Log.lines.any(line => line.starts_with("couldn't call off a game"))
 }
