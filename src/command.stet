@@ -90,6 +90,8 @@ expect parse("place wok loop") fails :bad_piece
 expect parse("bet steel mug 10") == :play(:bet(:steel, :mug, 10))
 expect parse("bet cork 4 1") == :play(:bet(:cork, :piece(4), 1))
 expect parse("bet 4 1") fails :bad_bet
+expect parse(each("bet wood 4 1", "bet cork cup 1")) fails :bad_bet
+expect parse("pick kettle") fails :bad_piece
 expect parse("bet cork 4 {each("0", "-1", "11", "all", "99999999999999999999")}") fails :bad_stake
 expect parse("  JOIN\tOak  Ann-2 ") == :join("oak", "ann-2")
 expect parse(" ") is none

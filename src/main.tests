@@ -30,6 +30,24 @@ test "a line that's too long ends the connection" with scenarios {
   })
 }
 
+test "a line may have 256 bytes, and no more" with scenarios {
+  with_server(() => {
+    expect send("ann", "{"help".pad_end(256)}\n").contains("Commands:")
+    expect send("ann", "{"help".pad_end(257)}\n") == "That line was too long. Goodbye.\n"
+  })
+}
+
+test "a connection that's silent for 30 minutes is ended, and its seat is freed" with scenarios {
+  with_server(() => {
+    sit(["ann"])
+    for _ in 0..3 { wait(599s) }
+    expect receive("ann") == ""
+    wait(5s)
+    expect receive("ann") == "You've been quiet for a long time. Goodbye.\n"
+    expect send("new", "join oak ann\n").contains("ann sits down. At the table: ann.")
+  })
+}
+
 test "a shutdown says goodbye, and doesn't wait for an idle player" with scenarios {
   with_server(() => {
     _ = send("ann", "pieces\n")
@@ -291,6 +309,41 @@ test "each move gets the move time, each piece the reveal time, and the scores f
     expect 1500ms <= time_until("Piece 2, ") <= 2500ms
     _ = time_until("Staked 0, ")
     expect 7500ms <= time_until("=== Round 2 of 3 ===") <= 8500ms
+  })
+}
+
+test "the options set the move time and the reveal time" with scenarios {
+  settings = ["--listen", "127.0.0.1:8090", "--move-time", "3s", "--reveal-time", "5s"]
+  scenarios.run(main, settings: settings, () => {
+    _ = start_game()
+    expect 2500ms <= time_until("Time's up") <= 3500ms
+    _ = time_until("The marbles leave the chute")
+    expect 4500ms <= time_until("Piece 1, ") <= 5500ms
+  })
+}
+
+test "a move time of 0, or a negative reveal time, is refused" with scenarios {
+  scenarios.run(main, autostart: false, () => {
+    since = checkpoint()
+    scenarios.start(["--listen", "127.0.0.1:8090", each("--move-time=0s", "--reveal-time=-1s")])
+    expect since.exit_codes() == [2]
+  })
+}
+
+test "a player who stops reading is dropped after a minute, and doesn't hold up the others"
+    with scenarios {
+  with_server(() => {
+    told = start_game()
+
+    // These replies are more than the network and an outbox hold, and cleo never reads them.
+    _ = write_bytes("cleo", "pieces\n".repeat(200), 0s)
+    for at in 0..2 {
+      expect send(trio[at], answer(told[at])).starts_with("You take the ")
+    }
+
+    wait(65s)
+    next = receive("ann")
+    expect next.starts_with("cleo has gone") and next.ends_with("Your move: pick PIECE\n")
   })
 }
 

@@ -1,3 +1,4 @@
+import ./bank { Stake }
 import ./game { Game, Phase }
 
 const names: List<Text> = ["ann", "bob", "cleo"]
@@ -94,4 +95,19 @@ test "every step of a game can be told to every player, and a tie is shared" {
 
   expect final_score(game.view(0), names)
     == "\nGame over: ann, bob, cleo share the win with 60 chips!\n"
+}
+
+test "a player is never asked for more chips than they have" {
+  var game = new_game()
+  for stake in [10, 10, 10, 10, 10, 6, 4] {
+    while game.phase is not :betting(_) { game.advance() }
+    :betting(marble) = game.phase else panic("it's time to bet")
+    most = if stake == 4 { 4 } else { 10 }
+    expect news(game.view(0), names).contains("CHIPS is 1 to {most}.")
+    game.play(0, :bet(marble, :piece(9), Stake(stake)))
+    game.advance()
+  }
+
+  expect news(game.view(0), names)
+    .ends_with("You have no chips to bet on glass.\nYour move: pass\n")
 }
