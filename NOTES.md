@@ -6,6 +6,9 @@ our own choices. The owner may want to decide these differently:
 
 - **Who gets the pot that's left after the last round?** Nobody. It's announced with the scores.
 - **Should a game outlive the server?** It doesn't. Chips are only points, and nothing is saved.
+- **May a player work out another's pieces from the draft?** They can. Whoever passes a pack knows
+  what was in it, so they know which piece the next player took if that one ran out of time or had
+  gone. Rule 5 is about what the server shows. A random default pick would hide more.
 
 ## What must always hold
 1. A marble never has more energy than its starting height gave it.
@@ -25,9 +28,11 @@ our own choices. The owner may want to decide these differently:
 - Each player is given a key as a game starts. `rejoin TABLE KEY` takes their seat, even from a
   connection that's still open. A seat that's empty when the game ends is given up.
 - A game that everyone has left is paused and kept for 5 minutes. It's dropped sooner if a new
-  table is needed when there are 10,000.
+  table is needed when there are 10,000. When someone comes back, the step's time starts again, or
+  the step ends at once if they have already moved.
+- `look` lists everyone who has yet to move, even a player who has gone and won't be waited for.
 - Once every marble has stopped, the rest of the track is shown at once. The next round begins
   after four times the reveal time.
 - A table takes 20 joins in a burst, and then one a second. Each seat has that limit on rejoining.
 - The server takes up to 5,000 connections. It ends one that's silent for 30 minutes, sends a line
-  of more than 256 bytes, or falls more than 64 KB behind in reading.
+  of more than 256 bytes, falls more than 64 KB behind in reading, or holds up a write for a minute.

@@ -54,21 +54,60 @@ stop a marble at piece 1, so whoever lays that has no sure bet.
 
 ## What's proved
 
+**Marbles and chips**
+
 - A marble never has more energy than its starting height gave it. It passes each piece by the
   rules above, and stops at the first that it's too slow or too fast for, which is never piece 1.
-- Each bet is paid by the odds above, to the seat that made it. Payouts and the carried-over pot add
+- Every sealed bet, and no other, is settled once, by where its marble stops on the track that was
+  laid. It's paid by the odds above, to the seat that made it. Payouts and the carried-over pot add
   up exactly to the stakes and the pot that was carried in.
-- No chip is made or lost, nobody goes into debt, and an exact bet is paid at least its stake.
+- No chip is made or lost, nobody stakes chips that they don't have, and an exact bet is paid at
+  least its stake.
+
+**Moves and steps**
+
+- Every legal move is taken as it was made, and changes only that seat's part of the game. Any
+  other is refused, and changes nothing. A bet is only taken on the marble that's open for betting.
+- The draft, the building, the bets and the reveal follow the order above, and the track doesn't
+  change once it's built. These rules never panic, and every step brings the game's end closer.
+
+**Secrets**
+
 - A player's view of the game doesn't depend on the decks, on the others' packs, hands or sealed
   bets, or on their pieces that the reveal hasn't reached.
-- A move changes only that seat's part of the game, and a refused move changes nothing. A bet is
-  only taken on the marble that's open for betting.
+- Whether the rules refuse a move, and why, follows from the mover's view alone.
+- The others are sent nothing about a move, except the news if it ends the step. That news, and
+  what `look` shows, is made from the reader's own view.
+- Each round is dealt from a deck of its own, which has every piece once.
+
+**Seats and time**
+
+- A move is made for the seat that its sender is in. During a game, a seat only passes to someone
+  who gives its whole key, which is 16 random bytes.
+- A step's deadline only changes as the last player leaves or the first comes back. When the table
+  is checked, the step ends if its deadline has passed, and only then.
+- No move, departure or return leaves the game waiting only for players who have gone, or ends a
+  step in which someone else who is there has yet to move.
+
+The proofs stop at one table, in src/party.stet. They begin with a move that has been read, and end
+with messages that have been addressed. They don't show that wording a message never panics.
 
 ## What's only tested
 
-- The draft and the order of steps, and that the bets which were typed are settled on the track
-  that was laid. test/tournament.py plays many games on the built server, and audits each.
-- The wording of messages, and that each player is sent their own view.
-- Tables, keys, time limits, players who move at once or are cut off, and the server's limits.
+- Reading commands, the wording of messages, and passing each to the right table or connection.
+  test/tournament.py plays many games on the built server, and audits each from what was sent.
+- That the other messages keep secrets too, such as the reply to a move that's taken, and those
+  about leaving, rejoining and running out of time. src/talk.tests plays a round again with one
+  player's secrets changed, and compares every byte that the others are sent.
+- That the shuffle is even, that a key is told only to its owner and lets them back in, and that two
+  runs of the server share no key or deal.
+- That every table is checked on time, how long each step gets, and that a panic at one table
+  doesn't stop the others.
+- Joining tables, players who move at once or are cut off, and the limits in NOTES.md, except for
+  the one on the number of connections, which nothing checks.
 
-That a stake is covered when it leaves a player's chips is also checked at run time.
+## What's checked at run time
+
+That a game is given a whole deck for each round, that a client who acts at a table has a seat
+there, and that a piece which is described is face up. If one of these fails in a command, that
+connection ends. If it fails in a step that the clock began, that game is called off.
