@@ -110,4 +110,4 @@ with messages that have been addressed. They don't show that wording a message n
 
 That a game is given a whole deck for each round, that a client who acts at a table has a seat
 there, and that a piece which is described is face up. If one of these fails in a command, that
-connection ends. If it fails in a step that the clock began, that game is called off.
+connection ends. If it fails as a deadline passes, that game is called off.
