@@ -161,6 +161,7 @@ pub fn Party.rejoin(edit self, edit mail: List<Notice>, client: ClientId, key: S
   @look(edit mail, client)
 
   // Coming back makes no move, and leaves everyone else where they were.
+  prove is_taken_by_key(old self, self, client, key)
   prove not has_moved_on(old self, self)
   prove if has_all_moves(self) { has_others_moves(old self, client) }
 
@@ -170,6 +171,9 @@ pub fn Party.rejoin(edit self, edit mail: List<Notice>, client: ClientId, key: S
 }
 
 fn Party.set_deadline(edit self, from_now: Duration) {
+  claim identical(@seats, old @seats)
+  claim @contest is some(now) and old @contest is some(was) and identical(now.game, was.game)
+
   edit contest = @contest else panic("no game is under way")
   contest.deadline = Clock.monotonic() + from_now
 }
@@ -272,7 +276,7 @@ fn Party.awaited_names(self) -> List<Text> {
 }
 
 fn Party.advance_if_all_moved(edit self, edit mail: List<Notice>) {
-  claim not is_held_up(self)
+  claim not is_held_up(self) and identical(@seats, old @seats)
   claim identical(self, old self) or (has_moved_on(old self, self) and has_all_moves(old self))
   claim (old mail).is_prefix_of(mail)
   claim if has_moved_on(old self, self) {
@@ -305,7 +309,9 @@ pub fn Party.keep_time(edit self, edit mail: List<Notice>) {
 fn Party.advance(edit self, edit mail: List<Notice>) {
   claim has_moved_on(old self, self) and not is_held_up(self)
   claim (old mail).is_prefix_of(mail)
-  claim if has_all_moves(old self) { is_news(self, mail[(old mail).size..]) }
+  claim if has_all_moves(old self) {
+    is_news(self, mail[(old mail).size..]) and identical(@seats, old @seats)
+  }
 
   var next = copy @game()
   next.advance()
