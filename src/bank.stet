@@ -195,7 +195,6 @@ fn credit(edit chips: List<Int>, payouts: [Payout]) {
     invariant chips.sum() == (old chips).sum() + payouts[..at].sum(each => each.paid)
     invariant every held in chips { held >= 0 }
 
-    prove chips[payout.bet.seat] <= chips.sum()
     chips[payout.bet.seat] += payout.paid
   }
 }

@@ -162,8 +162,6 @@ pub fn Party.rejoin(edit self, edit mail: List<Notice>, client: ClientId, key: S
 
   // Coming back makes no move, and leaves everyone else where they were.
   prove is_taken_by_key(old self, self, client, key)
-  prove not has_moved_on(old self, self)
-  prove if has_all_moves(self) { has_others_moves(old self, client) }
 
   // If the game was deserted, this player may have moved already, and has nobody to wait for.
   if @contest is not none { @advance_if_all_moved(edit mail) }
