@@ -1,10 +1,14 @@
 #!/usr/bin/env python3
 """Takes the built server to its limits, where the memory that it uses is real."""
+import itertools
 import os
+import re
+import resource
 import socket
 import subprocess
 
 PORT = int(os.environ["PORT"])
+MAX_CLIENTS = 5_000
 MAX_TABLES = 10_000
 
 
@@ -15,10 +19,13 @@ class Client:
         self.greeting = self.lines.readline()
 
     def ask(self, command, answer):
-        """Sends a command, and reads up to the line that has `answer`."""
+        """Sends a command, and returns what's read up to the line that has `answer`."""
         self.socket.sendall(f"{command}\n".encode())
+        told = ""
         while answer not in (line := self.lines.readline()):
             assert line and not line.startswith("Sorry"), (command, line)
+            told += line
+        return told + line
 
 
 def desert_a_game(players, table):
@@ -36,15 +43,70 @@ def deserted_games_shut_nobody_out():
     Client().ask("join oak ann", "ann sits down")
 
 
-def with_server(check):
+def use_every_command(guests, before_each):
+    def ask(guest, command, answer):
+        before_each()
+        return guest.ask(command, answer)
+
+    def move_all(commands, answer):
+        for guest, command in zip(players, commands):
+            ask(guest, command, answer)
+
+    def last_on_offer(guest):
+        return ask(guest, "look", "Your move").splitlines()[-2].split()[0]
+
+    *players, spare = guests
+    ask(spare, "help", "hang up")
+    ask(spare, "pieces", "pancake jump")
+    ask(spare, "dance", "Sorry: that isn't a command")
+    for seat, player in enumerate(players):
+        ask(player, f"join oak p{seat}", f"p{seat} sits down")
+    rejoin = re.search("rejoin .*", ask(players[0], "start", "Your move"))[0]
+
+    ask(spare, "join oak zed", "Sorry: a game is under way")
+    ask(spare, rejoin, "p0 is back")
+    players[0], spare = spare, players[0]
+    for verb, answer in [("pick", "You take")] * 5 + [("place", "You lay")] * 4:
+        for player in players:
+            ask(player, "help", "hang up")  # This skips what they've been told so far.
+        move_all([f"{verb} {last_on_offer(player)}" for player in players], answer)
+    move_all(["bet cork mug 3"] * 3, "Your bet is sealed")
+    move_all(["pass"] * 3, "You pass")
+    move_all(["leave"] * 3, "You leave the table")
+    ask(spare, rejoin, "p0 is back")
+    ask(spare, "quit", "Goodbye")
+
+
+def every_command_works_in_a_full_kitchen(is_crowd_seated):
+    guests, deserters = [Client() for _ in range(4)], [Client() for _ in range(3)]
+    crowd = [Client() for _ in range(MAX_CLIENTS - len(guests + deserters))]
+    seated = crowd if is_crowd_seated else []
+    for number, client in enumerate(seated):
+        client.ask(f"join c{number} ann", "sits down")
+
+    tables = (f"t{number}" for number in itertools.count())
+    for _ in range(MAX_TABLES - len(seated)):
+        desert_a_game(deserters, next(tables))
+    use_every_command(guests, before_each=lambda: desert_a_game(deserters, next(tables)))
+    for client in seated:
+        client.ask("look", "At the table: ann.")
+
+
+def with_server(check, **arguments):
     command = [os.environ["PROGRAM"], "--listen", f"127.0.0.1:{PORT}"]
     server = subprocess.Popen(command, stdout=subprocess.PIPE)
     try:
         assert server.stdout.readline().startswith(b"listening on"), "the server didn't start"
-        check()
+        check(**arguments)
     finally:
         server.kill()
         server.wait()
 
 
+# The server gives three quarters of its files to connections.
+_, most_files = resource.getrlimit(resource.RLIMIT_NOFILE)
+resource.setrlimit(resource.RLIMIT_NOFILE, (2 * MAX_CLIENTS, most_files))
+
+with_server(every_command_works_in_a_full_kitchen, is_crowd_seated=True)
+with_server(every_command_works_in_a_full_kitchen, is_crowd_seated=False)
 with_server(deserted_games_shut_nobody_out)
