@@ -27,9 +27,9 @@ our own choices. The owner may want to decide these differently:
   digits or hyphens. Case doesn't matter in anything that's typed.
 - Each player is given a key as a game starts. `rejoin TABLE KEY` takes their seat, even from a
   connection that's still open. A seat that's empty when the game ends is given up.
-- A game that everyone has left is paused and kept for 5 minutes. It's dropped sooner if a new
-  table is needed when there are 10,000. When someone comes back, the step's time starts again, or
-  the step ends at once if they have already moved.
+- A game that everyone has left is paused and kept for 5 minutes. When someone comes back, the
+  step's time starts again, or the step ends at once if they have already moved. If a new table is
+  needed when there are 10,000, the game that has been deserted longest is dropped.
 - `look` lists everyone who has yet to move, even a player who has gone and won't be waited for.
 - Once every marble has stopped, the rest of the track is shown at once. The next round begins
   after four times the reveal time.

@@ -105,8 +105,20 @@ pub fn Kitchen.join(edit self, edit tx: Tx, client: ClientId, table_name: Name, 
 
 fn Kitchen.set_up_table(edit self, table_name: Name) {
   // Nothing else limits the games that clients walk away from, so those make room for new ones.
-  if @parties.size() >= max_tables { @parties.retain((_, party) => not party.is_deserted()) }
+  // Only one goes, since this has to fit in the memory limit of the connection that asked.
+  if @parties.size() >= max_tables { @parties.remove(@longest_deserted()) }
   @parties.put(table_name, Party(table_name, @pace))
+}
+
+fn Kitchen.longest_deserted(self) -> Name {
+  var longest: (Name, MonotonicTime)? = none
+  @parties.each((table_name, party) => {
+    until = party.kept_until() else return
+    if longest is some((_, earliest)) and earliest <= until { return }
+    longest = (table_name, until)
+  })
+
+  (longest else panic("there are more tables than clients, so some are deserted")).0
 }
 
 pub fn Kitchen.rejoin(edit self, edit tx: Tx, client: ClientId, table_name: Name, key: Str) {

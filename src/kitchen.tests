@@ -20,17 +20,23 @@ test "a client that stops reading is cut off, and its outbox stops growing" {
   expect outbox.text == "x".repeat(64 << 10) + "You fell too far behind. Goodbye.\n"
 }
 
-test "at the limit on tables, deserted games make room, and no other is lost" {
+test "at the limit on tables, the game deserted longest makes room, and no other is lost" {
   var state = new_kitchen(), tx = Tx.for_test()
   _ = state.start_game(edit tx, "live")
-  for client in state.start_game(edit tx, "deserted") { state.disconnect(edit tx, client) }
-  deserted = copy state.parties.at("deserted")
-  for n in 3..max_tables { state.parties.put("copy-{n}", deserted) }
+  (oak, elm) = (state.start_game(edit tx, "oak"), state.start_game(edit tx, "elm"))
+  for players in [elm, oak] {
+    _ = tasks.sleep(1s)
+    for client in players { state.disconnect(edit tx, client) }
+  }
+
+  deserted = copy state.parties.at("oak")
+  for n in 4..max_tables { state.parties.put("copy-{n}", deserted) }
 
   state.join(edit tx, state.connect(), "fits", "ann")
   expect state.parties.size() == max_tables
   state.join(edit tx, state.connect(), "new", "ann")
-  expect state.parties.keys().sorted() == ["fits", "live", "new"]
+  expect state.parties.size() == max_tables
+  expect state.parties.has("new") and not state.parties.has("elm")
 }
 
 test "a game that's called off leaves its players at the table, ready for another" {

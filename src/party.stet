@@ -76,10 +76,17 @@ fn count_arrival(edit arrivals: Bucket) {
 
 pub fn Party.is_finished(self) -> Bool { @seats.is_empty() }
 
-pub fn Party.is_deserted(self) -> Bool {
+fn Party.is_deserted(self) -> Bool {
   claim result == not has_anyone(self)
 
   @seats.all(seat => seat.client is none)
+}
+
+// When a deserted game will be given up. It's none if anyone is there.
+pub fn Party.kept_until(self) -> MonotonicTime? {
+  claim if has_anyone(self) { result is none }
+
+  if @is_deserted() { @contest?.deadline } else { none }
 }
 
 fn Party.names(self) -> List<Text> { @seats.map(seat => Text(seat.name)) }
