@@ -322,6 +322,29 @@ test "the options set the move time and the reveal time" with scenarios {
   })
 }
 
+test "a player who waited long for a game to start has the whole time for their move"
+    with scenarios {
+  with_server(() => {
+    sit(["ann"])
+    for _ in 0..3 { wait(590s) }
+    sit(["bob", "cleo"])
+    _ = send("bob", "start\n")
+    told = receive("ann")
+    wait(80s)
+    expect send("ann", answer(told)).starts_with("You take the ")
+  })
+}
+
+test "with an hour for each move, a player isn't cut off while waiting for the others"
+    with scenarios {
+  scenarios.run(main, settings: ["--listen", "127.0.0.1:8090", "--move-time", "1h"], () => {
+    told = start_game()
+    _ = send("ann", answer(told[0]))
+    wait(45m)
+    expect receive("ann") == ""
+  })
+}
+
 test "a move time of 0, or a negative reveal time, is refused" with scenarios {
   scenarios.run(main, autostart: false, () => {
     since = checkpoint()
