@@ -345,6 +345,46 @@ test "with an hour for each move, a player isn't cut off while waiting for the o
   })
 }
 
+test "at any pace, players who only type their moves, and in time, are never cut off"
+    with scenarios {
+  (move_time, reveal_time) = each((90s, 2s), (2h, 2s), (2h, 20m))
+  settings: List<Text> = [
+    "--listen",
+    "127.0.0.1:8090",
+    "--move-time={move_time}",
+    "--reveal-time={reveal_time}",
+  ]
+  scenarios.run(main, settings: settings, () => {
+    sit(["ann", "bob", "cleo"])
+    wait(each(1s, 29m + 50s), jumps: 10)
+    var told = trio.map(name => send(name, if name == "ann" { "start\n" } else { "" }))
+
+    // For a round and a pick, each player moves at once in one step, and late in the next.
+    for step in 0..13 {
+      while answer(told[0]) == "" {
+        wait(reveal_time, jumps: 10)
+        for at, name in trio { told[at] += receive(name) }
+        expect not told[0].contains("Goodbye")
+      }
+
+      moves = told.map(text => answer(text))
+      for is_late in [false, true] {
+        if is_late { wait(move_time - reveal_time - 5s, jumps: 10) }
+        for at, name in trio {
+          if is_late == ((step + at) % 2 == 0) { told[at] += send(name, moves[at]) }
+        }
+      }
+
+      for at, name in trio { told[at] += receive(name) }
+      for trouble in ["Goodbye", "has gone", "Time's up", "Sorry"] {
+        expect not told.any(text => text.contains(trouble))
+      }
+    }
+
+    expect told[0].contains("=== Round 2 of 3 ===")
+  })
+}
+
 test "a move time of 0, or a negative reveal time, is refused" with scenarios {
   scenarios.run(main, autostart: false, () => {
     since = checkpoint()
