@@ -36,3 +36,4 @@ our own choices. The owner may want to decide these differently:
 - A table takes 20 joins in a burst, and then one a second. Each seat has that limit on rejoining.
 - The server takes up to 5,000 connections. It ends one that's silent for 30 minutes, sends a line
   of more than 256 bytes, falls more than 64 KB behind in reading, or holds up a write for a minute.
+- During a game, a player may be silent for longer, by the time for two moves and a whole reveal.

@@ -69,6 +69,11 @@ pub fn Kitchen.take_outbox(edit self, client: ClientId) -> Outbox {
   replace(edit @clients.at_to_edit(client).outbox, Outbox {})
 }
 
+pub fn Kitchen.expected_silence(self, client: ClientId) -> Duration {
+  table_name = @clients.at(client).table_name else return 0s
+  @parties.at(table_name).expected_silence()
+}
+
 // Every change to a party comes through here, which delivers its mail and clears an empty table.
 fn Kitchen.change_party<E>(
   edit self,

@@ -385,6 +385,16 @@ test "at any pace, players who only type their moves, and in time, are never cut
   })
 }
 
+test "a player who stays silent in a game is cut off once their extra time is over" with scenarios {
+  with_server(() => {
+    _ = start_game()
+    wait(30m + 2 * 90s + 17 * 2s - 5s, jumps: 3000)
+    expect not receive("ann").contains("Goodbye")
+    wait(10s)
+    expect receive("ann").ends_with("You've been quiet for a long time. Goodbye.\n")
+  })
+}
+
 test "a move time of 0, or a negative reveal time, is refused" with scenarios {
   scenarios.run(main, autostart: false, () => {
     since = checkpoint()

@@ -31,6 +31,10 @@ fn Pace.time_for(self, phase: Phase) -> Duration {
   }
 }
 
+// From one of a player's moves to their next: two steps, and between them the chute, 12 pieces and
+// the scores.
+fn Pace.longest_gap(self) -> Duration { @move_time * 2 + @reveal_time * (1 + 12 + 4) }
+
 pub type Refusal =
   | table_full
   | name_taken
@@ -87,6 +91,11 @@ pub fn Party.kept_until(self) -> MonotonicTime? {
   claim if has_anyone(self) { result is none }
 
   if @is_deserted() { @contest?.deadline } else { none }
+}
+
+// How long a player who misses no move might type nothing.
+pub fn Party.expected_silence(self) -> Duration {
+  if @contest is none { 0s } else { @pace.longest_gap() }
 }
 
 fn Party.names(self) -> List<Text> { @seats.map(seat => Text(seat.name)) }
