@@ -200,6 +200,15 @@ test "nobody waits for a player who has gone, and none of their chips are bet" w
   })
 }
 
+test "look doesn't say that the game is waiting for a player who has gone" with scenarios {
+  with_server(() => {
+    told = start_game()
+    close("bob")
+    expect send("ann", answer(told[0])).ends_with("Waiting for cleo.\n")
+    expect send("ann", "look\n").ends_with("Waiting for cleo.\n")
+  })
+}
+
 fn rejoin_line(told: Str) -> Text {
   rest = told.cut_text("If you're cut off, type: ").1 else panic("no key was given")
   "{rest.cut('\n').0}\n"
