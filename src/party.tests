@@ -53,3 +53,40 @@ test "a key that's nearly right, or is from another table with the same names, t
   expect party.rejoin(edit mail, ClientId(9), guess) fails :wrong_key
   expect party.rejoin(edit mail, ClientId(9), key) == ClientId(1)
 }
+
+type Doing = thinking | moved | gone | moved_and_gone
+
+fn Party.pick_first(edit self, edit mail: List<Notice>, seat: Size) {
+  @play(edit mail, ClientId(seat), :pick(@game().view(seat).pack[0]))
+}
+
+test "whenever a player is told who the game is waiting for, it's waiting for just them" (
+  size: PlayerCount,
+  doings: [Doing; 6],
+) {
+  // The first seat is the one that is told, and the second keeps the step from ending.
+  var party = party_of(size), mail = List<Notice>()
+  party.start(edit mail, ClientId(0))
+  for seat in 2..size {
+    if doings[seat] is :moved | :moved_and_gone { party.pick_first(edit mail, seat) }
+    if doings[seat] is :gone | :moved_and_gone { party.leave(edit mail, ClientId(seat)) }
+  }
+
+  mail.clear()
+  party.pick_first(edit mail, 0)
+  party.look(edit mail, ClientId(0))
+  _ = party.rejoin(edit mail, ClientId(9), party.seats[0].key)
+  lists = mail.filter_map(notice => notice.text.cut_text("Waiting for ").1.map(rest => Text(rest)))
+  expect lists.size == 3
+
+  for list in lists {
+    var rest = copy party
+    for name in list.trim_suffix(".\n").split_text(", ") {
+      seat = rest.names().find(name) else panic("nobody has that name")
+      expect rest.seats[seat].client is not none and rest.game().view(seat).hand.is_empty()
+      rest.pick_first(edit mail, seat)
+    }
+
+    expect rest.game().awaits(0)
+  }
+}
