@@ -30,7 +30,6 @@ our own choices. The owner may want to decide these differently:
 - A game that everyone has left is paused and kept for 5 minutes. When someone comes back, the
   step's time starts again, or the step ends at once if they have already moved. If a new table is
   needed when there are 10,000, the game that has been deserted longest is dropped.
-- `look` lists everyone who has yet to move, even a player who has gone and won't be waited for.
 - Once every marble has stopped, the rest of the track is shown at once. The next round begins
   after four times the reveal time.
 - A table takes 20 joins in a burst, and then one a second. Each seat has that limit on rejoining.

@@ -77,7 +77,7 @@ stop a marble at piece 1, so whoever lays that has no sure bet.
   bets, or on their pieces that the reveal hasn't reached.
 - Whether the rules refuse a move, and why, follows from the mover's view alone.
 - The others are sent nothing about a move, except the news if it ends the step. That news, and
-  what `look` shows, is made from the reader's own view.
+  what `look` shows, is made from the reader's own view and the names of those at the table.
 - Each round is dealt from a deck of its own, which has every piece once.
 
 **Seats and time**

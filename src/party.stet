@@ -193,19 +193,20 @@ fn Party.set_deadline(edit self, from_now: Duration) {
 }
 
 pub fn Party.look(self, edit mail: List<Notice>, client: ClientId) {
-  // It only tells the client, and only what's in the view from their seat.
+  // It only tells the client, and only what's in the view from their seat and who is waited for.
   claim mail.size == (old mail).size + 1
     and mail[..mail.size - 1] == old mail
     and mail[mail.size - 1].to == client
   claim if @contest is some(contest) {
     any at, seat in @seats {
       seat.client == client
-        and mail[mail.size - 1].text == story.overview(contest.game.view(at), @names())
+        and mail[mail.size - 1].text
+          == story.overview(contest.game.view(at), @names(), @awaited_names())
     }
   }
 
   text = if @contest is some(contest) {
-    story.overview(contest.game.view(@seat_of(client)), @names())
+    story.overview(contest.game.view(@seat_of(client)), @names(), @awaited_names())
   } else {
     @roll_call()
   }
@@ -280,6 +281,7 @@ fn Party.game(self) -> read Game { (@contest else panic("no game is under way"))
 // Nobody waits for a player who has gone.
 fn Party.awaited_names(self) -> List<Text> {
   claim result.is_empty() == not awaits_anyone(self)
+  claim every name in result { is_waited_for(self, name) }
 
   var names = List<Text>()
   for at, seat in @seats {

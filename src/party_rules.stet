@@ -26,6 +26,12 @@ spec fn awaits_anyone(party: Party) -> Bool {
     and any at, seat in party.seats { seat.client is not none and contest.game.awaits(at) }
 }
 
+spec fn is_waited_for(party: Party, name: Str) -> Bool {
+  party.contest is some(contest) and any at, seat in party.seats {
+    seat.name == name and seat.client is not none and contest.game.awaits(at)
+  }
+}
+
 spec fn has_all_moves(party: Party) -> Bool {
   party.contest is some(contest) and contest.game.takes_moves() and not awaits_anyone(party)
 }

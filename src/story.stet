@@ -29,8 +29,9 @@ pub fn news(view: View, names: [Text]) -> Text {
   }
 }
 
-// Everything that a player can see, for one who has lost their place.
-pub fn overview(view: View, names: [Text]) -> Text {
+// Everything that a player can see, for one who has lost their place. `awaited` names those who
+// are there and have yet to move.
+pub fn overview(view: View, names: [Text], awaited: [Text]) -> Text {
   var text = "{round_title(view, names)}\n{chips(view, names)}{track(view, names)}"
   for marble in Marble.all {
     if view.bank.bets.any(bet => bet.marble == marble) { text.add(bets_on(view, marble, names)) }
@@ -42,7 +43,6 @@ pub fn overview(view: View, names: [Text]) -> Text {
     return text + if view.phase is :drafting { draft(view) } else { build(view) }
   }
 
-  awaited = names_where(names, seat => view.is_awaited[seat])
   if awaited.is_empty() { text } else { "{text}{hand(view)}Waiting for {awaited.join(", ")}.\n" }
 }
 

@@ -73,11 +73,11 @@ test "an overview shows a sealed bet only to its owner, and says whose move it i
   var game = new_game()
   advance_to(edit game, :betting(:glass))
   game.play(0, :bet(:glass, :piece(4), 7))
-  own = overview(game.view(0), names)
+  own = overview(game.view(0), names, names[1..])
   expect own.contains("Your sealed bet: 7 on glass to stop at piece 4.\n")
   expect own.ends_with("Waiting for bob, cleo.\n")
 
-  other = overview(game.view(1), names)
+  other = overview(game.view(1), names, names[1..])
   expect not other.contains("7 on glass")
   expect other.ends_with("Your move: bet glass SPOT CHIPS, or pass\n")
 }
@@ -89,7 +89,7 @@ test "every step of a game can be told to every player, and a tie is shared" {
     for seat in 0..3 {
       view = game.view(seat)
       expect news(view, names).contains("Your move") == game.awaits(seat)
-      expect overview(view, names).contains("Your move") == game.awaits(seat)
+      expect overview(view, names, []).contains("Your move") == game.awaits(seat)
     }
   }
 
