@@ -33,6 +33,8 @@ our own choices. The owner may want to decide these differently:
 - Once every marble has stopped, the rest of the track is shown at once. The next round begins
   after four times the reveal time.
 - A table takes 20 joins in a burst, and then one a second. Each seat has that limit on rejoining.
-- The server takes up to 5,000 connections. It ends one that's silent for 30 minutes, sends a line
-  of more than 256 bytes, falls more than 64 KB behind in reading, or holds up a write for a minute.
+- The server takes up to 5,000 connections, if the system lets it open enough files. When it's full,
+  a newcomer is turned away, or takes the place of a connection that has never sent a line.
+- It ends a connection that's silent for 30 minutes, sends a line of more than 256 bytes, falls more
+  than 64 KB behind in reading, or holds up a write for a minute.
 - During a game, a player may be silent for longer, by the time for two moves and a whole reveal.

@@ -103,8 +103,8 @@ with messages that have been addressed. They don't show that wording a message n
   runs of the server share no key or deal.
 - That every table is checked on time, how long each step gets, and that a panic at one table
   doesn't stop the others.
-- Joining tables, players who move at once or are cut off, and the limits in NOTES.md, except for
-  the one on the number of connections, which nothing checks.
+- Joining tables, players who move at once or are cut off, and the limits in NOTES.md.
+  test/crowd.py tries every command on a built server that's at its limits.
 
 ## What's checked at run time
 

@@ -92,6 +92,15 @@ def every_command_works_in_a_full_kitchen(is_crowd_seated):
         client.ask("look", "At the table: ann.")
 
 
+def one_connection_too_many_is_turned_away():
+    crowd = [Client() for _ in range(MAX_CLIENTS)]
+    for number, client in enumerate(crowd):
+        client.ask(f"join c{number} ann", "sits down")
+    assert Client().greeting == "The kitchen is full. Try again later.\n"
+    for client in crowd:
+        client.ask("look", "At the table: ann.")
+
+
 def with_server(check, **arguments):
     command = [os.environ["PROGRAM"], "--listen", f"127.0.0.1:{PORT}"]
     server = subprocess.Popen(command, stdout=subprocess.PIPE)
@@ -110,3 +119,4 @@ resource.setrlimit(resource.RLIMIT_NOFILE, (2 * MAX_CLIENTS, most_files))
 with_server(every_command_works_in_a_full_kitchen, is_crowd_seated=True)
 with_server(every_command_works_in_a_full_kitchen, is_crowd_seated=False)
 with_server(deserted_games_shut_nobody_out)
+with_server(one_connection_too_many_is_turned_away)
