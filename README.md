@@ -66,10 +66,13 @@ stop a marble at piece 1, so whoever lays that has no sure bet.
 
 **Moves and steps**
 
-- Every legal move is taken as it was made, and changes only that seat's part of the game. Any
-  other is refused, and changes nothing. A bet is only taken on the marble that's open for betting.
+- The rules take every legal move as it was made, and change only that seat's part of the game. They
+  refuse any other, and change nothing. A bet is only taken on the marble that's open for betting.
 - The draft, the building, the bets and the reveal follow the order above, and the track doesn't
   change once it's built. These rules never panic, and every step brings the game's end closer.
+
+Those two groups are about the game's rules. That a table hands them every move, stops at every
+step and plays its game to the end is only tested.
 
 **Secrets**
 
@@ -77,7 +80,7 @@ stop a marble at piece 1, so whoever lays that has no sure bet.
   bets, or on their pieces that the reveal hasn't reached.
 - Whether the rules refuse a move, and why, follows from the mover's view alone.
 - The others are sent nothing about a move, except the news if it ends the step. That news, and
-  what `look` shows, is made from the reader's own view and the names of those at the table.
+  what `look` shows, is made from the reader's own view. `look` also names who is being waited for.
 - Each round is dealt from a deck of its own, which has every piece once.
 
 **Seats and time**
