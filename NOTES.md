@@ -8,7 +8,15 @@ our own choices. The owner may want to decide these differently:
 - **Should a game outlive the server?** It doesn't. Chips are only points, and nothing is saved.
 - **May a player work out another's pieces from the draft?** They can. Whoever passes a pack knows
   what was in it, so they know which piece the next player took if that one ran out of time or had
-  gone. Rule 5 is about what the server shows. A random default pick would hide more.
+  gone. If that goes on for a round of three players, they know three of that player's four
+  face-down pieces, and their places. Rule 5 is about what the server shows. A random default pick
+  would hide more.
+- **Should a late move count for the next step?** It does, if it's legal there. A `pass` that's meant
+  for cork, but comes just after time is up or is sent twice, passes on glass. A late `place` lays
+  the piece at the player's next place. Having them name the marble or the place would prevent that.
+- **Should a stranger be able to spoil a game?** Tables have no password, so anyone who knows a name
+  can fill that table or start its game. And anyone can start and leave 10,000 games in a few
+  seconds, which drops every paused game. A limit on new games for each address would slow that.
 
 ## What must always hold
 1. A marble never has more energy than its starting height gave it.
@@ -26,7 +34,8 @@ our own choices. The owner may want to decide these differently:
 - Anyone who knows a table's name can join it, except during a game. A name has 1 to 16 letters,
   digits or hyphens. Case doesn't matter in anything that's typed.
 - Each player is given a key as a game starts. `rejoin TABLE KEY` takes their seat, even from a
-  connection that's still open. A seat that's empty when the game ends is given up.
+  connection that's still open. A seat that's empty when the game ends is given up. Otherwise it
+  keeps its key for the table's later games.
 - A game that everyone has left is paused and kept for 5 minutes. When someone comes back, the
   step's time starts again, or the step ends at once if they have already moved. If a new table is
   needed when there are 10,000, the game that has been deserted longest is dropped.
