@@ -1,4 +1,6 @@
-import ./pieces { Piece }
+import ./bank { Stake }
+import ./physics
+import ./pieces { Marble, Piece }
 
 // Each count is 100 on average, and a fair shuffle seldom gets even 40 away from that.
 test "any piece is as likely as another at each place in a deck" {
@@ -11,10 +13,12 @@ test "any piece is as likely as another at each place in a deck" {
   expect counts.all((_, count) => 50 < count < 150)
 }
 
+const player_names: List<Name> = ["ann", "bob", "cleo", "dan", "eve", "fay"]
+
 // The clients are numbered by their seats.
 fn party_of(size: PlayerCount) -> Party {
   var party = Party("oak", Pace { move_time: 90s, reveal_time: 2s }), mail = List<Notice>()
-  for seat in 0..size { party.join(edit mail, ClientId(seat), "p{seat}") }
+  for seat in 0..size { party.join(edit mail, ClientId(seat), player_names[seat]) }
   party
 }
 
@@ -49,7 +53,7 @@ test "a key that's nearly right, or is from another table with the same names, t
   var party = party_of(3), mail = List<Notice>()
   party.start(edit mail, ClientId(0))
   key = party.seats[1].key
-  guess = each("", key[..31], key[1..], "{key}0", "p1", party_of(3).seats[1].key)
+  guess = each("", key[..31], key[1..], "{key}0", "bob", party_of(3).seats[1].key)
   expect party.rejoin(edit mail, ClientId(9), guess) fails :wrong_key
   expect party.rejoin(edit mail, ClientId(9), key) == ClientId(1)
 }
@@ -89,4 +93,57 @@ test "whenever a player is told who the game is waiting for, it's waiting for ju
 
     expect rest.game().awaits(0)
   }
+}
+
+const ann = 0
+const bob = 1
+const cleo = 2
+
+fn told_to(mail: [Notice], seat: Size) -> Text {
+  mail.filter(notice => notice.to == ClientId(seat)).map(notice => notice.text).join("")
+}
+
+// Looks at everyone's pieces, to find a spot that's `miss` places from where a marble will stop.
+fn Party.spot_near_stop(self, marble: Marble, miss: Size) -> game.Spot {
+  slots = @game().view(0).track
+  track = List.filled_by(slots.size, at => {
+    @game().view(slots[at].owner).track[at].piece else panic("the track has a gap")
+  })
+
+  stop = physics.roll(track, marble).stop()
+  place = if stop + miss <= track.size { stop + miss } else { stop - miss }
+  if place > track.size { :mug } else { :piece(place) }
+}
+
+// Plays a round with bets of (seat, marble, stake, how many places it misses by), and no others.
+fn Party.play_round(edit self, edit mail: List<Notice>, bets: [(Size, Marble, Stake, Size)]) {
+  round = @game().view(0).round
+  while @contest is not none and @game().view(0).round == round {
+    phase = @game().phase
+    for (seat, marble, stake, miss) in bets {
+      if phase != :betting(marble) { continue }
+      @play(edit mail, ClientId(seat), :bet(marble, @spot_near_stop(marble, miss), stake))
+    }
+
+    if @game().phase == phase { @advance(edit mail) }
+  }
+}
+
+// ann stakes 70 and is paid 40, bob stakes 40 and is paid 20, and cleo never bets.
+fn Party.play_busy_game(edit self, edit mail: List<Notice>) {
+  @start(edit mail, ClientId(ann))
+  @play_round(edit mail, [(ann, :cork, 10, 3), (ann, :glass, 10, 3), (bob, :steel, 10, 3)])
+  @play_round(edit mail, [(ann, :cork, 10, 0), (ann, :glass, 10, 3), (bob, :steel, 10, 1)])
+  @play_round(
+    edit mail,
+    Marble.all.map(marble => (ann, marble, 10, 3)) + [(bob, :cork, 10, 1), (bob, :steel, 10, 3)],
+  )
+}
+
+test "the last pot goes to those who were paid, so sitting out doesn't win" {
+  var party = party_of(3), mail = List<Notice>()
+  party.play_busy_game(edit mail)
+  told = told_to(mail, each(ann, bob, cleo))
+  expect told.contains("Chips: ann 30, bob 40, cleo 60. Carried-over pot: 50.\n")
+  expect told.contains("Game over: ann wins with 63 chips!\n")
 }
