@@ -76,6 +76,11 @@ pub type Game {
   // No bet is left over from an earlier round.
   claim @bank.bets.is_empty() or @phase is :betting(_) | :rolling(_)
 
+  // When the game ends, the players hold every chip that they began with.
+  claim if @phase is :settled(_) and @round == @size - 1 {
+    @bank.pot == 0 and @bank.chips.sum() == bank.starting_chips * @size
+  }
+
 pub fn Game.new(size: PlayerCount, take decks: List<List<Piece>>) -> Game {
   require decks.size == size and decks.all(deck => deck.size == deck_size)
   claim never panics

@@ -178,5 +178,5 @@ test "in any game, the bets that were made are settled on the pieces that were l
     }
   }
 
-  expect game.bank.chips.sum() + carried == 60 * size
+  expect game.bank.chips.sum() == 60 * size and game.bank.pot == 0
 }
