@@ -69,9 +69,11 @@ fn share_out(prizes: [Int], pot: Int) -> List<Int> {
   shares
 }
 
-// `pot` is what earlier rounds carried over, and doesn't include the stakes of `bets`.
+// `pot` is what earlier rounds carried over, and doesn't include the stakes of `bets`. `paid` is
+// all that each seat's bets have been paid in this game.
 pub type Bank {
   pub readonly chips: List<Int>,
+  pub readonly paid: List<Int>,
   pub readonly bets: List<Bet> = [],
   pub readonly pot: Int = 0,
 }
@@ -79,11 +81,16 @@ pub type Bank {
   claim @chips.sum() + @bets.sum(bet => bet.stake) + @pot == starting_chips * @chips.size
   claim @pot >= 0 and every held in @chips { held >= 0 }
   claim every bet in @bets { bet.seat < @chips.size }
+  claim @paid.size == @chips.size and every total in @paid { total >= 0 }
+
+  // Nobody gets ahead until a bet has been paid.
+  claim if @paid.sum() == 0 { every held in @chips { held <= starting_chips } }
 
 pub fn Bank.new(players: Size) -> Bank {
   claim result.chips.size == players and every held in result.chips { held == starting_chips }
+  claim every total in result.paid { total == 0 }
 
-  Bank { chips: List.filled(players, starting_chips) }
+  Bank { chips: List.filled(players, starting_chips), paid: List.filled(players, 0) }
 }
 
 pub fn Bank.can_afford(self, bet: Bet) -> Bool {
@@ -94,6 +101,7 @@ pub fn Bank.take_bet(edit self, bet: Bet) {
   require @can_afford(bet)
   proved require @can_afford(bet)
   claim @bets == old @bets + [bet] and @pot == old @pot and @chips.size == (old @chips).size
+  claim @paid == old @paid
   claim every seat in 0..@chips.size {
     @chips[seat] == (old @chips)[seat] - if seat == bet.seat { bet.stake } else { 0 }
   }
@@ -147,6 +155,7 @@ pub fn Bank.settle(edit self, stops: Stops) -> List<Payout> {
   }
 
   claim every seat in 0..@chips.size { @chips[seat] == (old @chips)[seat] + paid_to(seat, result) }
+  claim every seat in 0..@paid.size { @paid[seat] == (old @paid)[seat] + paid_to(seat, result) }
 
   // However short the pot is, being exactly right never loses chips.
   claim every payout in result {
@@ -162,6 +171,7 @@ pub fn Bank.settle(edit self, stops: Stops) -> List<Payout> {
   }
 
   credit(edit @chips, payouts)
+  credit(edit @paid, payouts)
   @pot = pot - payouts.sum(payout => payout.paid)
   @bets.clear()
   payouts
@@ -177,6 +187,7 @@ pub spec fn is_settlement(was: Bank, now: Bank, stops: Stops, payouts: [Payout])
     and payouts.sum(payout => payout.paid) + now.pot == whole_pot
     and now.chips.size == was.chips.size
     and every seat, held in now.chips { held == was.chips[seat] + paid_to(seat, payouts) }
+    and every seat, total in now.paid { total == was.paid[seat] + paid_to(seat, payouts) }
 }
 
 spec fn paid_to(seat: Int, payouts: [Payout]) -> Int {
@@ -196,5 +207,107 @@ fn credit(edit chips: List<Int>, payouts: [Payout]) {
     invariant every held in chips { held >= 0 }
 
     chips[payout.bet.seat] += payout.paid
+  }
+}
+
+// Empties the pot at the end of a game, and returns each seat's share.
+pub fn Bank.share_last_pot(edit self) -> List<Int> {
+  proved require @bets.is_empty()
+  claim is_last_pot_shared(old self, self, result)
+
+  // Being paid more never earns a smaller share.
+  claim every seat in 0..result.size {
+    every other in 0..result.size {
+      if @paid[seat] > @paid[other] { result[seat] >= result[other] }
+    }
+  }
+
+  // If nobody was paid, each player is short by just what they staked.
+  shares = if @paid.sum() == 0 {
+    @chips.map(held => starting_chips - held)
+  } else {
+    apportion(@pot, @paid)
+  }
+
+  for seat, share in shares { @chips[seat] += share }
+  @pot = 0
+  shares
+}
+
+pub spec fn is_last_pot_shared(was: Bank, now: Bank, shares: [Int]) -> Bool {
+  shares.size == was.chips.size
+    and now.chips.size == was.chips.size
+    and now.pot == 0
+    and now.bets.is_empty()
+    and now.paid == was.paid
+    and (every seat, held in now.chips { held == was.chips[seat] + shares[seat] })
+    and if was.paid.sum() == 0 {
+      every held in now.chips { held == starting_chips }
+    } else {
+      is_apportioned(shares, was.pot, was.paid)
+    }
+}
+
+// Splits a whole pot in proportion to `paid`.
+fn apportion(pot: Int, paid: [Int]) -> List<Int> {
+  proved require pot >= 0 and paid.sum() > 0 and every amount in paid { amount >= 0 }
+  claim is_apportioned(result, pot, paid)
+
+  total = paid.sum()
+
+  // `lost` is what each seat loses by rounding, with `total` of those to a chip.
+  var shares = List<Int>(), lost = List<Int>()
+  for at, amount in paid {
+    invariant shares.size == at and lost.size == at
+    invariant shares.sum() * total + lost.sum() == paid[..at].sum() * pot
+    invariant every i in 0..at {
+      shares[i] == paid[i] * pot / total and lost[i] == paid[i] * pot % total
+    }
+
+    shares.push(amount * pot / total)
+    lost.push(amount * pot % total)
+  }
+
+  spare = pot - shares.sum()
+  for given in 0..spare {
+    invariant shares.size == paid.size and lost.size == paid.size
+    invariant shares.sum() == pot - spare + given and lost.sum() == (spare - given) * total
+    invariant every at in 0..paid.size {
+      if lost[at] < 0 {
+        shares[at] == paid[at] * pot / total + 1 and lost[at] == paid[at] * pot % total - total
+      } else {
+        shares[at] == paid[at] * pot / total and lost[at] == paid[at] * pot % total
+      }
+    }
+
+    invariant every at in 0..paid.size {
+      every other in 0..paid.size {
+        if lost[at] < 0 and lost[other] >= 0 {
+          lost[at] + total > lost[other] or (lost[at] + total == lost[other] and at < other)
+        }
+      }
+    }
+
+    seat = lost.find_max_by(amount => amount) else panic("somebody was paid")
+    prove lost[seat] > 0
+    shares[seat] += 1
+    lost[seat] -= total
+  }
+
+  shares
+}
+
+// Each share is rounded down, or gets one spare chip. Whoever gets one lost more by rounding than
+// anyone who doesn't, or as much from an earlier seat.
+spec fn is_apportioned(shares: [Int], pot: Int, paid: [Int]) -> Bool {
+  total = paid.sum()
+  total > 0 and shares.size == paid.size and shares.sum() == pot and every seat in 0..paid.size {
+    spare = shares[seat] - paid[seat] * pot / total
+    (spare == 0 or spare == 1) and every other in 0..paid.size {
+      if spare == 1 and shares[other] == paid[other] * pot / total {
+        (lost, other_lost) = (paid[seat] * pot % total, paid[other] * pot % total)
+        lost > other_lost or (lost == other_lost and seat < other)
+      }
+    }
   }
 }

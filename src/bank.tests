@@ -36,3 +36,29 @@ test "a player can stake their last chip, and no more" {
   expect bank.chips[0] == 0
   expect not bank.can_afford(Bet { seat: 0, marble: :cork, place: 3, stake: 1 })
 }
+
+test "what a player was paid counts stakes given back, and payouts as they were shrunk" {
+  var bank = Bank(3)
+  expect bank.play([(0, :cork, 3, 10), (1, :glass, 8, 10), (2, :steel, 2, 5)]) == [20, 5, 0]
+  expect bank.play([(1, :cork, 4, 3), (2, :steel, 2, 10)]) == [3, 0]
+  expect bank.paid == [20, 8, 0]
+  expect bank.share_last_pot() == [7, 3, 0]
+  expect bank.chips == [77, 58, 45] and bank.pot == 0
+}
+
+test "if nobody was paid, the last pot gives everyone back what they staked" {
+  var bank = Bank(3)
+  expect bank.play([(0, :cork, 9, 10), (1, :glass, 3, 5)]) == [0, 0]
+  expect bank.share_last_pot() == [10, 5, 0]
+  expect bank.chips == [60, 60, 60] and bank.pot == 0
+}
+
+test "spare chips go one each to those who lost most by rounding, and on a tie to earlier seats" {
+  expect apportion(50, [40, 20, 0]) == [33, 17, 0]
+  expect apportion(10, [4, 4, 4]) == [4, 3, 3]
+  expect apportion(2, [0, 1, 1, 1]) == [0, 1, 1, 0]
+  expect apportion(2, [1, 3, 0]) == [1, 1, 0]
+  expect apportion(5, [9, 9, 9, 9, 9, 10]) == [1, 1, 1, 1, 0, 1]
+  expect apportion(1, [1, 2000, 1]) == [0, 1, 0]
+  expect apportion(0, [3, 0, 5]) == [0, 0, 0]
+}
