@@ -4,7 +4,6 @@
 SPEC.md is a short brief, so the pieces, the numbers, the draft and the payouts in README.md are
 our own choices. The owner may want to decide these differently:
 
-- **Who gets the pot that's left after the last round?** Nobody. It's announced with the scores.
 - **Should a game outlive the server?** It doesn't. Chips are only points, and nothing is saved.
 - **May a player work out another's pieces from the draft?** They can. Whoever passes a pack knows
   what was in it, so they know which piece the next player took if that one ran out of time or had
@@ -25,11 +24,15 @@ our own choices. The owner may want to decide these differently:
 4. I never stake chips that I don't have, and a bet on the exact place never loses me chips.
 5. Nobody sees my hand, my face-down pieces or my sealed bet before they're turned over.
 6. Nobody else can move for me, and a player who stalls or leaves can't hold up my game.
+7. When a game ends, the pot is empty, and the players' chips add up to exactly what they began with.
+8. My share of the last pot is never smaller than that of someone who was paid less than I was.
 
 ## Other rules that a player would notice
 - A player who runs out of time, or has gone, picks or places the first piece listed, and doesn't
   bet. Nobody waits for a player who has gone. They keep their chips, and can still win.
 - A move can't be taken back. A player with no chips still drafts and builds, and passes on bets.
+- The last pot is shared out straight after the last settlement, with no pause. A game that's
+  dropped or called off has no shares and no winner.
 - Players with equal chips share the win. After a game, those still there can start another.
 - Anyone who knows a table's name can join it, except during a game. A name has 1 to 16 letters,
   digits or hyphens. Case doesn't matter in anything that's typed.

@@ -41,6 +41,12 @@ step of a round, everyone moves at once and in secret.
    one that's a place away gets its stake back. If the pot can't cover that, every payout shrinks
    in proportion, rounded down. What's left is carried over to the next round.
 
+After the last round, the whole pot is shared out in proportion to what each player was paid in that
+game, counting stakes that were given back. Each share is rounded down. The spare chips go one each
+to those who lost most by rounding, and on a tie to whoever is earlier in the list of chips. If
+nobody was paid anything, everyone gets back what they staked. Players who have gone share too, and
+the winners are named after that.
+
 ### How a marble rolls
 
 Height is in centimeters above the table. So is speed, which is how high it could carry the marble,
@@ -63,6 +69,8 @@ stop a marble at piece 1, so whoever lays that has no sure bet.
   up exactly to the stakes and the pot that was carried in.
 - No chip is made or lost, nobody stakes chips that they don't have, and an exact bet is paid at
   least its stake.
+- The last pot is shared by the rule above, and nobody's share is smaller than that of someone who
+  was paid less. The game ends with an empty pot, and the players hold all the chips they began with.
 
 **Moves and steps**
 

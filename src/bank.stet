@@ -84,7 +84,9 @@ pub type Bank {
   claim @paid.size == @chips.size and every total in @paid { total >= 0 }
 
   // Nobody gets ahead until a bet has been paid.
-  claim if @paid.sum() == 0 { every held in @chips { held <= starting_chips } }
+  claim if @paid.sum() == 0 {
+    every held in @chips { held <= starting_chips }
+  }
 
 pub fn Bank.new(players: Size) -> Bank {
   claim result.chips.size == players and every held in result.chips { held == starting_chips }
@@ -212,7 +214,8 @@ fn credit(edit chips: List<Int>, payouts: [Payout]) {
 
 // Empties the pot at the end of a game, and returns each seat's share.
 pub fn Bank.share_last_pot(edit self) -> List<Int> {
-  proved require @bets.is_empty()
+  proved require @bets.is_empty() and fits_product(@pot, @paid.sum())
+  claim never panics
   claim is_last_pot_shared(old self, self, result)
 
   // Being paid more never earns a smaller share.
@@ -248,10 +251,15 @@ pub spec fn is_last_pot_shared(was: Bank, now: Bank, shares: [Int]) -> Bool {
     }
 }
 
+spec fn fits_product(a: Int, b: Int) -> Bool { a < 1 << 31 and b < 1 << 31 }
+
 // Splits a whole pot in proportion to `paid`.
 fn apportion(pot: Int, paid: [Int]) -> List<Int> {
   proved require pot >= 0 and paid.sum() > 0 and every amount in paid { amount >= 0 }
+  proved require fits_product(pot, paid.sum())
+  claim never panics
   claim is_apportioned(result, pot, paid)
+  claim every share in result { 0 <= share <= pot }
 
   total = paid.sum()
 

@@ -25,6 +25,7 @@ pub type Phase =
   | betting(Marble)
   | rolling(face_up: Size)
   | settled(payouts: List<Payout>)
+  | over(shares: List<Int>)  // each seat's share of the last pot
 
 pub type Spot = piece(number: Int) | mug
 pub type Move = pick(Piece) | place(Piece) | bet(Marble, Spot, Stake) | pass
@@ -77,15 +78,18 @@ pub type Game {
   claim @bank.bets.is_empty() or @phase is :betting(_) | :rolling(_)
 
   // When the game ends, the players hold every chip that they began with.
-  claim if @phase is :settled(_) and @round == @size - 1 {
+  claim if @phase is :over(_) {
     @bank.pot == 0 and @bank.chips.sum() == bank.starting_chips * @size
   }
+
+  // A round pays out no more chips than there are, so these totals can't overflow.
+  claim @bank.paid.sum() <= bank.starting_chips * max_players * rounds_settled(@round, @phase)
 
 pub fn Game.new(size: PlayerCount, take decks: List<List<Piece>>) -> Game {
   require decks.size == size and decks.all(deck => deck.size == deck_size)
   claim never panics
   claim result.size == size and result.decks == decks and result.round == 0
-  claim is_freshly_dealt(result)
+  claim is_freshly_dealt(result) and every total in result.bank.paid { total == 0 }
 
   players = deal(size, decks[0])
   Game { size, decks, players, bank: Bank(size) }
@@ -122,7 +126,9 @@ pub fn Game.takes_moves(self) -> Bool { @phase is :drafting | :building | :betti
 
 pub fn Game.awaits(self, seat: Size) -> Bool { @takes_moves() and not @players[seat].has_moved }
 
-pub fn Game.is_over(self) -> Bool { @phase is :settled(_) and @round == @size - 1 }
+pub fn Game.is_last_settlement(self) -> Bool { @phase is :settled(_) and @round == @size - 1 }
+
+pub fn Game.is_over(self) -> Bool { @phase is :over(_) }
 
 fn place_of(spot: Spot, track_size: Size) -> Size {
   match spot {
@@ -199,7 +205,9 @@ pub fn Game.advance(edit self) {
     :building => is_after_placing(old self, self)
     :betting(marble) => is_after_betting(old self, self, marble)
     :rolling(face_up) => is_after_rolling(old self, self, face_up)
+    :settled(_) if old @round == @size - 1 => is_after_last_round(old self, self)
     :settled(_) => is_next_round(old self, self)
+    :over(_) => false
   }
 
   match @phase {
@@ -207,7 +215,9 @@ pub fn Game.advance(edit self) {
     :building => @finish_placing()
     :betting(marble) => @finish_betting(marble)
     :rolling(face_up) => @roll_on(face_up)
+    :settled(_) if @is_last_settlement() => @phase = :over(@bank.share_last_pot())
     :settled(_) => @begin_next_round()
+    :over(_) => panic("the game is over")
   }
 }
 
@@ -308,7 +318,7 @@ fn Game.is_face_up(self, slot: Size) -> Bool {
   match @phase {
     :drafting | :building | :betting(_) => false
     :rolling(face_up) => slot < face_up
-    :settled(_) => true
+    :settled(_) | :over(_) => true
   }
 }
 
@@ -343,7 +353,7 @@ pub fn Game.view(self, seat: Size) -> View {
 }
 
 spec fn is_revealed(phase: Phase, slot: Int) -> Bool {
-  phase is :settled(_) or (phase is :rolling(face_up) and slot < face_up)
+  phase is :settled(_) | :over(_) or (phase is :rolling(face_up) and slot < face_up)
 }
 
 // Two games that differ only in their decks and in other players' secrets look exactly the same.

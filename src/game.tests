@@ -127,7 +127,7 @@ fn random_move(view: View, edit rng: random.Rng) -> Move {
       number = rng.below(view.track.size + 1)
       :bet(marble, if number == 0 { :mug } else { :piece(number) }, stake)
     }
-    :rolling(_) | :settled(_) => panic("no move is awaited")
+    :rolling(_) | :settled(_) | :over(_) => panic("no move is awaited")
   }
 }
 

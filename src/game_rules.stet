@@ -22,12 +22,17 @@ spec fn is_in_step(player: Player, other: Player, phase: Phase, to_lay: Int) -> 
         and before_move(player, player.laid) == before_move(other, other.laid)
     }
     :betting(_) => player.laid.size == to_lay
-    :rolling(_) | :settled(_) => player.laid.size == to_lay and not player.has_moved
+    :rolling(_) | :settled(_) | :over(_) => player.laid.size == to_lay and not player.has_moved
   }
 }
 
-// A round has at most 5 picks, 4 placings, 3 bets, 13 steps of the reveal and a settlement.
-const most_steps = 26
+spec fn rounds_settled(round: Int, phase: Phase) -> Int {
+  if phase is :settled(_) | :over(_) { round + 1 } else { round }
+}
+
+// A round has at most 5 picks, 4 placings, 3 bets, 13 steps of the reveal, a settlement and the
+// sharing of the last pot.
+const most_steps = 27
 
 // A number for the step that the game is at. A round that has fewer steps skips some numbers.
 pub spec fn Game.step(self) -> Int {
@@ -38,13 +43,14 @@ pub spec fn Game.step(self) -> Int {
     :betting(marble) => 9 + Int(marble)
     :rolling(face_up) => 12 + face_up
     :settled(_) => 25
+    :over(_) => 26
   }
 }
 
 // Why a move is refused, if it is. It's worked out from the mover's view alone, so a refusal can't
 // give away anything that the view doesn't.
 spec fn refusal_for(view: View, move: Move) -> Refusal? {
-  if view.phase is :rolling(_) | :settled(_) { return :wrong_phase }
+  if view.phase is :rolling(_) | :settled(_) | :over(_) { return :wrong_phase }
   if view.is_awaited.get(view.seat) != true { return :already_moved }
   match move {
     :pick(_) if view.phase is not :drafting => :wrong_phase
@@ -103,6 +109,12 @@ spec fn is_next_round(was: Game, now: Game) -> Bool {
   now.round == was.round + 1 and is_freshly_dealt(now) and identical(now.bank, was.bank)
 }
 
+spec fn is_after_last_round(was: Game, now: Game) -> Bool {
+  has_same_track(was, now)
+    and now.phase is :over(shares)
+    and bank.is_last_pot_shared(was.bank, now.bank, shares)
+}
+
 // Whoever didn't pick takes the first piece, and then each pack goes to the next seat.
 spec fn is_after_pick(was: Game, now: Game) -> Bool {
   now.round == was.round
@@ -156,6 +168,7 @@ spec fn is_after_betting(was: Game, now: Game, marble: Marble) -> Bool {
   has_same_track(was, now)
     and now.bank.bets == was.bank.bets + sealed_bets(was.players)
     and now.bank.pot == was.bank.pot
+    and now.bank.paid == was.bank.paid
     and every seat, player in was.players {
       now.bank.chips[seat] == was.bank.chips[seat] - sealed_stake(player)
         and not now.players[seat].has_moved

@@ -195,7 +195,7 @@ test "nobody waits for a player who has gone, and none of their chips are bet" w
     expect next.starts_with("cleo has gone") and next.ends_with("Your move: pick PIECE\n")
 
     rest = play_to_end(trio[..2])
-    expect rest.count("Chips: ") == rest.count("cleo 60.")
+    expect rest.count("Chips: ") + rest.count("Final chips: ") == rest.count("cleo 60.")
     expect rest.ends_with("At the table: ann, bob. A game needs 3 players.\n")
   })
 }

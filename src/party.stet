@@ -28,6 +28,7 @@ fn Pace.time_for(self, phase: Phase) -> Duration {
     :drafting | :building | :betting(_) => @move_time
     :rolling(_) => @reveal_time
     :settled(_) => @reveal_time * 4
+    :over(_) => 0s
   }
 }
 
@@ -238,6 +239,7 @@ pub fn Party.start(edit self, edit mail: List<Notice>, client: ClientId) {
 
   starter = @seats[@seat_of(client)].name
   @tell_all(edit mail, "{starter} starts the game. You have {@pace.move_time} for each move.\n")
+  @tell_all(edit mail, story.last_pot_rule)
   @tell_each(edit mail, at => "If you're cut off, type: rejoin {@table_name} {@seats[at].key}\n")
   @begin_step(edit mail, Game(size, List.filled_by(size, _ => shuffled_deck())))
 }
@@ -331,7 +333,19 @@ fn Party.advance(edit self, edit mail: List<Notice>) {
 
   var next = copy @game()
   next.advance()
+
+  // There's no round to come, so the last pot is shared out with no pause.
+  if next.is_last_settlement() {
+    @tell_news(edit mail, next)
+    next.advance()
+  }
+
   @begin_step(edit mail, next)
+}
+
+fn Party.tell_news(self, edit mail: List<Notice>, next: Game) {
+  names = @names()
+  @tell_each(edit mail, seat => story.news(next.view(seat), names))
 }
 
 fn Party.begin_step(edit self, edit mail: List<Notice>, take next: Game) {
@@ -350,12 +364,8 @@ fn Party.begin_step(edit self, edit mail: List<Notice>, take next: Game) {
       }
   }
 
-  names = @names()
-  @tell_each(edit mail, seat => story.news(next.view(seat), names))
-  if next.is_over() {
-    @tell_each(edit mail, seat => story.final_score(next.view(seat), names))
-    return @end_game(edit mail)
-  }
+  @tell_news(edit mail, next)
+  if next.is_over() { return @end_game(edit mail) }
 
   deadline = Clock.monotonic() + @pace.time_for(next.phase)
   @contest = Contest { game: next, deadline }

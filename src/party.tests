@@ -144,6 +144,56 @@ test "the last pot goes to those who were paid, so sitting out doesn't win" {
   var party = party_of(3), mail = List<Notice>()
   party.play_busy_game(edit mail)
   told = told_to(mail, each(ann, bob, cleo))
-  expect told.contains("Chips: ann 30, bob 40, cleo 60. Carried-over pot: 50.\n")
-  expect told.contains("Game over: ann wins with 63 chips!\n")
+  expect told.contains("After the last round, the pot is shared out in proportion to what each")
+  expect told.ends_with("""
+    Chips: ann 30, bob 40, cleo 60. Carried-over pot: 50.
+
+    The last pot of 50 is shared out by what each player was paid.
+    ann was paid 40 in all, and gets a share of 33.
+    bob was paid 20 in all, and gets a share of 17.
+    cleo was paid 0 in all, and gets a share of 0.
+
+    Final chips: ann 63, bob 57, cleo 60.
+    Game over: ann wins with 63 chips!
+    At the table: ann, bob, cleo. Anyone may type start.
+
+    """)
+}
+
+test "a tie for a spare chip goes to the earlier seat, even if that player has gone" {
+  var party = party_of(3), mail = List<Notice>()
+  party.start(edit mail, ClientId(ann))
+  party.play_round(edit mail, [(ann, :cork, 2, 3), (bob, :cork, 4, 3), (cleo, :steel, 4, 3)])
+  party.play_round(edit mail, [(ann, :cork, 1, 0), (bob, :glass, 4, 1), (cleo, :steel, 4, 1)])
+  while party.game().phase != :betting(:cork) { party.advance(edit mail) }
+  party.play(edit mail, ClientId(ann), :bet(:cork, party.spot_near_stop(:cork, 3), 3))
+  if each(false, true) { party.leave(edit mail, ClientId(ann)) }
+  party.play_round(edit mail, [])
+  expect told_to(mail, bob).contains("""
+    ann was paid 4 in all, and gets a share of 4.
+    bob was paid 4 in all, and gets a share of 3.
+    cleo was paid 4 in all, and gets a share of 3.
+
+    Final chips: ann 62, bob 59, cleo 59.
+    Game over: ann wins with 62 chips!
+    """)
+}
+
+test "if no bet is paid, all get their stakes back, whatever happened in the table's last game" {
+  var party = party_of(3), mail = List<Notice>()
+  if each(false, true) { party.play_busy_game(edit mail) }
+  mail.clear()
+  party.start(edit mail, ClientId(ann))
+  party.play_round(edit mail, [(ann, :cork, 10, 2)])
+  party.play_round(edit mail, [])
+  party.play_round(edit mail, [(bob, :steel, 5, 2)])
+  expect told_to(mail, cleo).contains("""
+    Nobody was paid anything, so the last pot of 15 goes back to those who staked it.
+    ann was paid 0 in all, and gets a share of 10.
+    bob was paid 0 in all, and gets a share of 5.
+    cleo was paid 0 in all, and gets a share of 0.
+
+    Final chips: ann 60, bob 60, cleo 60.
+    Game over: ann, bob, cleo share the win with 60 chips!
+    """)
 }

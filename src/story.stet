@@ -6,6 +6,12 @@ import ./game { Move, View }
 import ./physics { Failure, Run }
 import ./pieces { Kind, Marble, Piece }
 
+pub const last_pot_rule = """
+  After the last round, the pot is shared out in proportion to what each player was paid in this
+  game. If nobody was paid anything, everyone gets back what they staked.
+
+  """
+
 // What a player is told as a step begins.
 pub fn news(view: View, names: [Text]) -> Text {
   match view.phase {
@@ -26,6 +32,7 @@ pub fn news(view: View, names: [Text]) -> Text {
     }
     :rolling(face_up) => reveal_piece(view, face_up, names)
     :settled(payouts) => "\n{track(view, names)}{settlement(view, payouts, names)}"
+    :over(shares) => "{last_pot(view, shares, names)}{final_score(view, names)}"
   }
 }
 
@@ -66,9 +73,12 @@ fn names_where(names: [Text], is_wanted: fn(Size) -> Bool) -> List<Text> {
 
 fn round_title(view: View, names: [Text]) -> Text { "Round {view.round + 1} of {names.size}" }
 
+fn holdings(view: View, names: [Text]) -> Text {
+  List.filled_by(names.size, seat => "{names[seat]} {view.bank.chips[seat]}").join(", ")
+}
+
 fn chips(view: View, names: [Text]) -> Text {
-  held = List.filled_by(names.size, seat => "{names[seat]} {view.bank.chips[seat]}")
-  "Chips: {held.join(", ")}. Carried-over pot: {view.bank.pot}.\n"
+  "Chips: {holdings(view, names)}. Carried-over pot: {view.bank.pot}.\n"
 }
 
 fn hand(view: View) -> Text {
@@ -191,9 +201,27 @@ fn settlement(view: View, payouts: [Payout], names: [Text]) -> Text {
   "{text}Staked {staked}, paid {paid}.\n{chips(view, names)}"
 }
 
-pub fn final_score(view: View, names: [Text]) -> Text {
+fn last_pot(view: View, shares: [Int], names: [Text]) -> Text {
+  pot = shares.sum()
+  if pot == 0 { return "" }
+
+  var text = if view.bank.paid.sum() == 0 {
+    "\nNobody was paid anything, so the last pot of {pot} goes back to those who staked it.\n"
+  } else {
+    "\nThe last pot of {pot} is shared out by what each player was paid.\n"
+  }
+
+  for seat, share in shares {
+    text.add("{names[seat]} was paid {view.bank.paid[seat]} in all, and gets a share of {share}.\n")
+  }
+
+  text
+}
+
+fn final_score(view: View, names: [Text]) -> Text {
   best = view.bank.chips.max() else panic("a game has players")
   winners = names_where(names, seat => view.bank.chips[seat] == best)
   verb = if winners.size == 1 { "wins" } else { "share the win" }
-  "\nGame over: {winners.join(", ")} {verb} with {best.with_noun("chip", "chips")}!\n"
+  "\nFinal chips: {holdings(view, names)}.\n"
+    + "Game over: {winners.join(", ")} {verb} with {best.with_noun("chip", "chips")}!\n"
 }

@@ -66,7 +66,9 @@ test "the settlement shows where the marbles lie, and what each bet is paid" {
     Chips: ann 66, bob 60, cleo 51. Carried-over pot: 3.
 
     """)
-  expect final_score(game.view(1), names) == "\nGame over: ann wins with 66 chips!\n"
+
+  while not game.is_over() { game.advance() }
+  expect news(game.view(1), names).ends_with("\nGame over: ann wins with 69 chips!\n")
 }
 
 test "an overview shows a sealed bet only to its owner, and says whose move it is" {
@@ -93,8 +95,13 @@ test "every step of a game can be told to every player, and a tie is shared" {
     }
   }
 
-  expect final_score(game.view(0), names)
-    == "\nGame over: ann, bob, cleo share the win with 60 chips!\n"
+  // The pot is empty, so there are no shares to tell of.
+  expect news(game.view(0), names) == """
+
+    Final chips: ann 60, bob 60, cleo 60.
+    Game over: ann, bob, cleo share the win with 60 chips!
+
+    """
 }
 
 test "a player is never asked for more chips than they have" {

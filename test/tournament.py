@@ -9,6 +9,7 @@ import os
 import random
 import re
 import subprocess
+from fractions import Fraction
 
 PORT = int(os.environ["PORT"])
 TABLES = int(os.environ.get("TABLES", 40))
@@ -53,15 +54,15 @@ async def play(reader, writer, rng):
     while True:
         line = (await reader.readline()).decode()
         assert line and not line.startswith(("Sorry", "Time's up")), line
-        if line.startswith("Game over"):
-            writer.close()
-            return rounds
         if line.startswith("=== Round"):
             rounds.append({"text": "", "laid": [], "bets": []})
         if not rounds:
             continue
         now = rounds[-1]
         now["text"] += line
+        if line.startswith("Game over"):
+            writer.close()
+            return rounds
         if match := re.match(r"Your move: (pick|place)", line):
             name, title, *_ = rng.choice(CARD.findall(now["text"].rsplit("what it is", 1)[1]))
             writer.write(f"{match[1]} {name}\n".encode())
@@ -76,9 +77,37 @@ async def play(reader, writer, rng):
             writer.write(b"pass\n")
 
 
+def ending(chips, pot, winnings, stakes):
+    """What everyone should be told after the last settlement."""
+    seats = range(len(chips))
+    exact = [Fraction(pot * paid, sum(winnings)) for paid in winnings] if any(winnings) else stakes
+    shares = [int(share) for share in exact]
+    for seat in sorted(seats, key=lambda seat: shares[seat] - exact[seat])[: pot - sum(shares)]:
+        shares[seat] += 1
+
+    text = ""
+    if pot and any(winnings):
+        text = f"\nThe last pot of {pot} is shared out by what each player was paid.\n"
+    elif pot:
+        text = f"\nNobody was paid anything, so the last pot of {pot} goes back to those who staked it.\n"
+    for seat in seats if pot else []:
+        text += f"p{seat} was paid {winnings[seat]} in all, and gets a share of {shares[seat]}.\n"
+
+    final = [chips[seat] + shares[seat] for seat in seats]
+    assert sum(final) == 60 * len(chips)
+    winners = [f"p{seat}" for seat in seats if final[seat] == max(final)]
+    verb = "wins" if len(winners) == 1 else "share the win"
+    text += f"\nFinal chips: {holdings(final)}.\n"
+    return text + f"Game over: {', '.join(winners)} {verb} with {max(final)} chips!\n"
+
+
+def holdings(chips):
+    return ", ".join(f"p{seat} {count}" for seat, count in enumerate(chips))
+
+
 def audit(players, pieces):
     size = len(players)
-    chips, pot = [60] * size, 0
+    chips, pot, winnings, stakes = [60] * size, 0, [0] * size, [0] * size
     assert all(len(rounds) == size for rounds in players)
     for leader, told in enumerate(zip(*players)):
         order = told[leader:] + told[:leader]
@@ -89,18 +118,21 @@ def audit(players, pieces):
         for seat, each in enumerate(told):
             for marble, place, stake in each["bets"]:
                 chips[seat] -= stake
+                stakes[seat] += stake
                 pot += stake
                 prizes.append((seat, stake * {0: 4, 1: 1}.get(abs(place - stops[marble]), 0)))
         due, available = sum(prize for _, prize in prizes), pot
         for seat, prize in prizes:
             paid = prize if due <= available else prize * available // due
             chips[seat] += paid
+            winnings[seat] += paid
             pot -= paid
 
-        held = ", ".join(f"p{seat} {count}" for seat, count in enumerate(chips))
+        scores = f"Chips: {holdings(chips)}. Carried-over pot: {pot}.\n"
+        scores += ending(chips, pot, winnings, stakes) if leader == size - 1 else "\n"
         for each in told:
             text = each["text"]
-            assert text.rstrip().endswith(f"Chips: {held}. Carried-over pot: {pot}."), text
+            assert text.endswith(scores), (text, scores)
             revealed = [int(n) for n in re.findall(r"^Piece (\d+),", text, re.M)]
             assert revealed == list(range(1, min(max(stops.values()), len(track)) + 1)), text
             for marble, stop in stops.items():
