@@ -173,6 +173,33 @@ test "players who move at once end the step exactly once" with scenarios {
   })
 }
 
+// Starts a game, and plays it until it's time to bet on cork.
+fn build_track() {
+  _ = start_game()
+  for _ in 0..9 {
+    for name in trio { _ = send(name, answer(send(name, "look\n"))) }
+  }
+}
+
+// The last thing that the prompt for a bet offers.
+fn pass_line(name: Str) -> Text {
+  _ = receive(name)
+  Text(send(name, "look\n").cut_text("CHIPS, or ").1 else panic("it isn't time to bet"))
+}
+
+test "a pass that's sent twice, or too late, doesn't cost a player their next bet" with scenarios {
+  with_server(() => {
+    build_track()
+    for name in trio[1..] { _ = send(name, pass_line(name)) }
+    pass = pass_line("ann")
+    if each("twice", "late") == "twice" { _ = send("ann", pass) } else { wait(91s) }
+    expect receive("bob").contains("Where will glass stop?")
+
+    _ = send("ann", pass)
+    expect send("ann", "bet glass 4 5\n").starts_with("Your bet is sealed.")
+  })
+}
+
 test "a player who stalls is only waited for until time is up" with scenarios {
   with_server(() => {
     told = start_game()
