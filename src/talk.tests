@@ -1,5 +1,5 @@
-// These tests play a round twice or more, with only one player's secrets changed, and compare
-// every byte that anyone else is sent.
+// The tests of secrets play a round twice or more, with only one player's secrets changed, and
+// compare every byte that anyone else is sent.
 import clock { FakeRandom }
 import ./game { PlayerCount }
 import ./party { Pace }
@@ -29,10 +29,11 @@ fn start_game(size: PlayerCount) -> List<ClientId> {
 
 // Every line that answers the prompt at the end of `screen`.
 fn legal_moves(screen: Str) -> List<Text> {
-  match (screen.lines().last() else "").words().list() {
+  prompt = screen.lines().last() else ""
+  match prompt.words().list() {
     ["Your", "move:", "bet", marble, ..] => {
       spots = if screen.contains("SPOT is 1 to 10 ") { 10 } else { 12 }
-      var lines: List<Text> = ["pass"]
+      var lines: List<Text> = [prompt.cut_text(", or ").1 else panic("no way to pass")]
       for stake in 1..=10 {
         lines.push("bet {marble} mug {stake}")
         for spot in 1..=spots { lines.push("bet {marble} {spot} {stake}") }
@@ -124,6 +125,22 @@ fn run_out_of_time(client: ClientId) -> Text {
   told = receive(client)
   expect told.starts_with("Time's up for ann.")
   told
+}
+
+test "once a step has ended, no line that answered it counts for the next, except a place"
+    with Shared = kitchen.new(pace) {
+  players = start_game(3)
+  is_late = each(false, true)
+  for step in 0..12 {
+    _ = receive(players[0])
+    stale = legal_moves(send(players[0], "look")).filter(line => not line.starts_with("place "))
+    for player in players[1..] { _ = choose(player, step) }
+    _ = if is_late { run_out_of_time(players[0]) } else { choose(players[0], step) }
+
+    before = send(players[0], "look")
+    for line in stale { expect send(players[0], line).starts_with("Sorry: ") }
+    expect send(players[0], "look") == before
+  }
 }
 
 // Plays up to the reveal, and returns all that the players other than bob are told.
