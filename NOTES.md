@@ -10,9 +10,6 @@ our own choices. The owner may want to decide these differently:
   gone. If that goes on for a round of three players, they know three of that player's four
   face-down pieces, and their places. Rule 5 is about what the server shows. A random default pick
   would hide more.
-- **Should a late move count for the next step?** It does, if it's legal there. A `pass` that's meant
-  for cork, but comes just after time is up or is sent twice, passes on glass. A late `place` lays
-  the piece at the player's next place. Having them name the marble or the place would prevent that.
 - **Should a stranger be able to spoil a game?** Tables have no password, so anyone who knows a name
   can fill that table or start its game. And anyone can start and leave 10,000 games in a few
   seconds, which drops every paused game. A limit on new games for each address would slow that.
@@ -26,10 +23,14 @@ our own choices. The owner may want to decide these differently:
 6. Nobody else can move for me, and a player who stalls or leaves can't hold up my game.
 7. When a game ends, the pot is empty, and the players' chips add up to exactly what they began with.
 8. My share of the last pot is never smaller than that of someone who was paid less than I was.
+9. A pass counts only for the marble that it names.
 
 ## Other rules that a player would notice
 - A player who runs out of time, or has gone, picks or places the first piece listed, and doesn't
   bet. Nobody waits for a player who has gone. They keep their chips, and can still win.
+- While betting is on, a pass or a bet on another marble is refused with the name of the open one,
+  even if the player has already moved. A `place` that comes too late lays its piece at the player's
+  next place, if they still hold it.
 - A move can't be taken back. A player with no chips still drafts and builds, and passes on bets.
 - The last pot is shared out straight after the last settlement, with no pause. A game that's
   dropped or called off has no shares and no winner.

@@ -28,8 +28,9 @@ step of a round, everyone moves at once and in secret.
    more piece than you'll lay.
 2. **Build.** Lay your pieces face down, one at a time (`place wok`). The track's 12 places (10 with
    five players) go around the table, starting one seat later each round. It ends in a mug.
-3. **Bet** 1 to 10 chips on where cork will stop (`bet cork 4 10` or `bet cork mug 2`), or `pass`.
-   Those bets are shown, which may hint at what the others laid. Glass is next, and then steel.
+3. **Bet** 1 to 10 chips on where cork will stop (`bet cork 4 10` or `bet cork mug 2`), or
+   `pass cork`. Those bets are shown, which may hint at what the others laid. Glass is next, and
+   then steel.
 4. **Roll.** The track is turned over piece by piece:
 
        Piece 2, from bob: bagel loop (entry speed: 7 or more)
@@ -75,7 +76,8 @@ stop a marble at piece 1, so whoever lays that has no sure bet.
 **Moves and steps**
 
 - The rules take every legal move as it was made, and change only that seat's part of the game. They
-  refuse any other, and change nothing. A bet is only taken on the marble that's open for betting.
+  refuse any other, and change nothing. A bet or a pass is only taken if it names the marble that's
+  open for betting.
 - The draft, the building, the bets and the reveal follow the order above, and the track doesn't
   change once it's built. These rules never panic, and every step brings the game's end closer.
 

@@ -19,7 +19,7 @@ pub type Command =
   | start
   | play(Move)
 
-pub type Mistake = unknown_command | bad_name | bad_piece | bad_bet | bad_stake
+pub type Mistake = unknown_command | bad_name | bad_piece | bad_bet | bad_stake | bad_pass
 
 pub fn Mistake.explain(self) -> Text {
   match self {
@@ -28,6 +28,7 @@ pub fn Mistake.explain(self) -> Text {
     :bad_piece => "name one piece, by the first word on its line."
     :bad_bet => "a bet looks like bet cork 4 10, or bet steel mug 2."
     :bad_stake => "a stake is 1 to {bank.max_stake} chips."
+    :bad_pass => "a pass names its marble. Type pass MARBLE, as in pass cork."
   }
 }
 
@@ -38,7 +39,7 @@ pub const help = """
     pick PIECE             draft a piece from the pack
     place PIECE            lay a piece from your hand face down
     bet MARBLE SPOT CHIPS  bet on where a marble stops, as in: bet cork 4 10
-    pass                   make no bet on this marble
+    pass MARBLE            make no bet on a marble, as in: pass cork
     look                   show all that you can see
     pieces                 list every piece
     leave                  get up from the table
@@ -65,7 +66,8 @@ pub fn parse(line: [u8]) -> Command? fails Mistake {
     ["pick", ..] | ["place", ..] => fail Mistake.bad_piece
     ["bet", marble, spot, stake] => :play(parse_bet(marble, spot, stake))
     ["bet", ..] => fail Mistake.bad_bet
-    ["pass"] => :play(:pass)
+    ["pass", marble] => :play(:pass(Marble.from_name(marble) else fail Mistake.bad_pass))
+    ["pass", ..] => fail Mistake.bad_pass
     else => fail Mistake.unknown_command
   }
 }
@@ -91,6 +93,8 @@ expect parse("bet steel mug 10") == :play(:bet(:steel, :mug, 10))
 expect parse("bet cork 4 1") == :play(:bet(:cork, :piece(4), 1))
 expect parse("bet 4 1") fails :bad_bet
 expect parse(each("bet wood 4 1", "bet cork cup 1")) fails :bad_bet
+expect parse("Pass GLASS") == :play(:pass(:glass))
+expect parse(each("pass", "pass wood", "pass cork glass")) fails :bad_pass
 expect parse("pick kettle") fails :bad_piece
 expect parse("bet cork 4 {each("0", "-1", "11", "all", "99999999999999999999")}") fails :bad_stake
 expect parse("  JOIN\tOak  Ann-2 ") == :join("oak", "ann-2")

@@ -28,10 +28,11 @@ pub type Phase =
   | over(shares: List<Int>)  // each seat's share of the last pot
 
 pub type Spot = piece(number: Int) | mug
-pub type Move = pick(Piece) | place(Piece) | bet(Marble, Spot, Stake) | pass
+pub type Move = pick(Piece) | place(Piece) | bet(Marble, Spot, Stake) | pass(Marble)
 
 pub type Refusal =
   | wrong_phase
+  | wrong_marble(open: Marble)
   | already_moved
   | not_in_pack
   | not_in_hand
@@ -164,6 +165,14 @@ pub fn Game.play(edit self, seat: Size, move: Move) {
   // Nobody bets on a marble after seeing the others' bets on it, or once it's rolling.
   claim if succeeds and move is :bet(marble, _, _) { @phase == :betting(marble) }
 
+  // A pass counts only for the marble that it names.
+  claim if succeeds and move is :pass(marble) { @phase == :betting(marble) }
+
+  // This comes first, so that even a player who has moved is told which marble is open.
+  if @phase is :betting(open) and move is :bet(marble, _, _) | :pass(marble) and marble != open {
+    fail Refusal.wrong_marble(open)
+  }
+
   track_size = @track_size()
   edit player = @players[seat]
   if player.has_moved { fail Refusal.already_moved }
@@ -176,12 +185,12 @@ pub fn Game.play(edit self, seat: Size, move: Move) {
       at = player.hand.find(piece) else fail Refusal.not_in_hand
       player.laid.push(player.hand.remove(at))
     }
-    (:betting(open), :bet(marble, spot, stake)) if marble == open => {
+    (:betting(_), :bet(marble, spot, stake)) => {
       bet = Bet { seat, marble, place: place_of(spot, track_size), stake }
       if not @bank.can_afford(bet) { fail Refusal.too_few_chips }
       player.sealed_bet = bet
     }
-    (:betting(_), :pass) => {}
+    (:betting(_), :pass(_)) => {}
     else => fail Refusal.wrong_phase
   }
 

@@ -51,13 +51,30 @@ fn ready_to_bet() -> Game {
 
 test "a bet has to be on the open marble, and on the track" {
   var game = ready_to_bet()
-  expect game.play(0, :bet(:steel, :mug, 1)) fails :wrong_phase
+  expect game.play(0, :bet(:steel, :mug, 1)) fails :wrong_marble(:cork)
   expect game.play(0, :bet(:cork, :piece(each(-1, 0, 13)), 1)) fails :no_such_spot
   game.play(0, :bet(:cork, :piece(12), 1))
-  expect game.play(0, :pass) fails :already_moved
+  expect game.play(0, :pass(:cork)) fails :already_moved
 
   game.advance_to(:rolling(0))
   expect game.play(1, :bet(:steel, :mug, 1)) fails :wrong_phase
+}
+
+test "a pass or a bet on another marble is refused, and the reply names the open one" {
+  (open, named) = (each(Marble.all), each(Marble.all))
+  move: Move = each(:pass(named), :bet(named, :mug, 1))
+  var game = unshuffled(3)
+  expect game.play(0, move) fails :wrong_phase
+
+  game.advance_to(:betting(open))
+  game.play(1, :pass(open))
+  if named == open {
+    expect game.play(0, move) succeeds
+    expect game.play(1, move) fails :already_moved
+  } else {
+    expect game.play(each(0, 1), move) fails Refusal.wrong_marble(open)
+    expect game.awaits(0)
+  }
 }
 
 test "a player who has lost everything can only pass" {
@@ -73,7 +90,7 @@ test "a player who has lost everything can only pass" {
 
   game.advance_to(:betting(:cork))
   expect game.play(0, :bet(:cork, :mug, 1)) fails :too_few_chips
-  game.play(0, :pass)
+  game.play(0, :pass(:cork))
 }
 
 test "the reveal goes a piece at a time, and chips only move when it ends" {
@@ -123,7 +140,7 @@ fn random_move(view: View, edit rng: random.Rng) -> Move {
     :drafting => :pick(rng.choice(view.pack) else panic("an empty pack"))
     :building => :place(rng.choice(view.hand) else panic("an empty hand"))
     :betting(marble) => {
-      stake = Stake.of(rng.below(1 + min(10, view.bank.chips[view.seat]))) else return :pass
+      stake = Stake.of(rng.below(1 + min(10, view.bank.chips[view.seat]))) else return :pass(marble)
       number = rng.below(view.track.size + 1)
       :bet(marble, if number == 0 { :mug } else { :piece(number) }, stake)
     }

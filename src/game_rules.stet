@@ -51,6 +51,11 @@ pub spec fn Game.step(self) -> Int {
 // give away anything that the view doesn't.
 spec fn refusal_for(view: View, move: Move) -> Refusal? {
   if view.phase is :rolling(_) | :settled(_) | :over(_) { return :wrong_phase }
+  if view.phase is :betting(open) {
+    if move is :bet(marble, _, _) and marble != open { return :wrong_marble(open) }
+    if move is :pass(marble) and marble != open { return :wrong_marble(open) }
+  }
+
   if view.is_awaited.get(view.seat) != true { return :already_moved }
   match move {
     :pick(_) if view.phase is not :drafting => :wrong_phase
@@ -60,7 +65,7 @@ spec fn refusal_for(view: View, move: Move) -> Refusal? {
     :bet(marble, _, _) if view.phase != :betting(marble) => :wrong_phase
     :bet(_, :piece(number), _) if number < 1 or number > view.track.size => :no_such_spot
     :bet(_, _, stake) if stake > (view.bank.chips.get(view.seat) else 0) => :too_few_chips
-    :pass if view.phase is not :betting(_) => :wrong_phase
+    :pass(marble) if view.phase != :betting(marble) => :wrong_phase
     else => none
   }
 }
@@ -87,7 +92,7 @@ spec fn has_made(move: Move, was: Player, now: Player, seat: Int, track_size: In
         and bet.place == (if spot is :piece(number) { number } else { track_size + 1 })
         and has_same_pieces(was, now)
     }
-    :pass => now.sealed_bet is none and has_same_pieces(was, now)
+    :pass(_) => now.sealed_bet is none and has_same_pieces(was, now)
   }
 }
 

@@ -154,7 +154,7 @@ test "a game needs three players, and then its table is closed to others" with s
   with_server(() => {
     sit(["ann", "bob"])
     expect send("ann", "start\n") == "Sorry: a game needs at least 3 players.\n"
-    expect send("ann", "pass\n") == "Sorry: the game hasn't started.\n"
+    expect send("ann", "pass cork\n") == "Sorry: the game hasn't started.\n"
     sit(["cleo"])
     expect send("cleo", "start\n").starts_with("cleo starts the game. You have 90s for each")
     expect send("cleo", "start\n") == "Sorry: a game is under way at that table.\n"
@@ -195,7 +195,11 @@ test "a pass that's sent twice, or too late, doesn't cost a player their next be
     if each("twice", "late") == "twice" { _ = send("ann", pass) } else { wait(91s) }
     expect receive("bob").contains("Where will glass stop?")
 
-    _ = send("ann", pass)
+    _ = receive("ann")
+    expect pass == "pass cork\n"
+    expect send("ann", pass) == "Sorry: the marble that's open for betting is glass.\n"
+    expect send("ann", "pass\n")
+      == "Sorry: a pass names its marble. Type pass MARBLE, as in pass cork.\n"
     expect send("ann", "bet glass 4 5\n").starts_with("Your bet is sealed.")
   })
 }
@@ -319,7 +323,7 @@ test "whatever a player does instead of moving, their time is up when it would h
         expect send("new", rejoin_line(told[2])).contains("cleo is back")
       }
       "take over" => { expect send("new", rejoin).contains("bob is back") }
-      else => _ = send("bob", "look\npass\nstart\n{rejoin}join elm bob\nhelp\ndance\n")
+      else => _ = send("bob", "look\npass cork\nstart\n{rejoin}join elm bob\nhelp\ndance\n")
     }
 
     wait(42s)

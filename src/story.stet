@@ -58,7 +58,7 @@ pub fn confirmation(move: Move) -> Text {
     :pick(piece) => "You take the {piece.title}."
     :place(piece) => "You lay the {piece.title} face down."
     :bet(_, _, _) => "Your bet is sealed."
-    :pass => "You pass."
+    :pass(marble) => "You pass on {marble.name}."
   }
 }
 
@@ -110,11 +110,11 @@ fn build(view: View) -> Text {
 fn ask_for_bet(view: View, marble: Marble) -> Text {
   most = min(bank.max_stake, view.bank.chips[view.seat])
   if most == 0 {
-    return "You have no chips to bet on {marble.name}.\nYour move: pass\n"
+    return "You have no chips to bet on {marble.name}.\nYour move: pass {marble.name}\n"
   }
 
   "Where will {marble.name} stop? SPOT is 1 to {view.track.size} or mug, and CHIPS is 1 to {most}.\n"
-    + "Your move: bet {marble.name} SPOT CHIPS, or pass\n"
+    + "Your move: bet {marble.name} SPOT CHIPS, or pass {marble.name}\n"
 }
 
 fn wager(view: View, bet: Bet) -> Text {

@@ -81,7 +81,7 @@ test "an overview shows a sealed bet only to its owner, and says whose move it i
 
   other = overview(game.view(1), names, names[1..])
   expect not other.contains("7 on glass")
-  expect other.ends_with("Your move: bet glass SPOT CHIPS, or pass\n")
+  expect other.ends_with("Your move: bet glass SPOT CHIPS, or pass glass\n")
 }
 
 test "every step of a game can be told to every player, and a tie is shared" {
@@ -116,5 +116,5 @@ test "a player is never asked for more chips than they have" {
   }
 
   expect news(game.view(0), names)
-    .ends_with("You have no chips to bet on glass.\nYour move: pass\n")
+    .ends_with("You have no chips to bet on glass.\nYour move: pass glass\n")
 }

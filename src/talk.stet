@@ -99,13 +99,14 @@ table explain_party(refusal: party.Refusal) -> Str {
   :too_soon        => "there's been too much coming and going. Try again in a second."
 }
 
-table explain_game(refusal: game.Refusal) -> Str {
-  :wrong_phase   => "it isn't the time for that. Type look to see what's next."
-  :already_moved => "you've made your move, and have to wait for the others."
-  :not_in_pack   => "that piece isn't in this pack."
-  :not_in_hand   => "that piece isn't in your hand."
-  :no_such_spot  => "the track has no piece with that number."
-  :too_few_chips => "you don't have that many chips."
+table explain_game(refusal: game.Refusal) -> Text {
+  :wrong_phase        => "it isn't the time for that. Type look to see what's next."
+  :wrong_marble(open) => "the marble that's open for betting is {open.name}."
+  :already_moved      => "you've made your move, and have to wait for the others."
+  :not_in_pack        => "that piece isn't in this pack."
+  :not_in_hand        => "that piece isn't in your hand."
+  :no_such_spot       => "the track has no piece with that number."
+  :too_few_chips      => "you don't have that many chips."
 }
 
 // The listener calls this whenever a connection ends, unless handle_connection returned normally.

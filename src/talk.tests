@@ -56,7 +56,7 @@ fn snoop(client: ClientId) -> Text {
   var lines: List<Text> = ["start", "pieces", "help", "pass", "join oak zed", "rejoin oak bob"]
   for piece in Piece.all { lines.append(["pick {piece.name}", "place {piece.name}"]) }
   for marble in Marble.all {
-    lines.append(["bet {marble.name} 7 7", "bet {marble.name} 13 1"])
+    lines.append(["bet {marble.name} 7 7", "bet {marble.name} 13 1", "pass {marble.name}"])
   }
 
   for line in lines {

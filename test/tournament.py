@@ -73,8 +73,8 @@ async def play(reader, writer, rng):
             place, stake = rng.randint(1, size + 1), rng.randint(1, int(match[3]))
             writer.write(f"bet {marble} {'mug' if place > size else place} {stake}\n".encode())
             now["bets"].append((marble, place, stake))
-        elif line == "Your move: pass\n":
-            writer.write(b"pass\n")
+        elif match := re.match(r"Your move: (pass \w+\n)", line):
+            writer.write(match[1].encode())
 
 
 def ending(chips, pot, winnings, stakes):
