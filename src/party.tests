@@ -197,3 +197,38 @@ test "if no bet is paid, all get their stakes back, whatever happened in the tab
     Game over: ann, bob, cleo share the win with 60 chips!
     """)
 }
+
+// The piece that a player picked or laid between two of their views, as a position in their list.
+fn position_chosen(before: game.View, after: game.View) -> Size {
+  position = if before.phase is :drafting {
+    before.pack.find_where(piece => after.hand.has(piece))
+  } else {
+    before.hand.find_where(piece => not after.hand.has(piece))
+  }
+
+  position else panic("no piece was chosen")
+}
+
+// The counts are 100 and 120 on average, and fair draws seldom get even 40 away from that.
+test "for a player who has gone, each piece in the first pack or hand is chosen about as often" {
+  var picked = List.filled(6, 0), laid = List.filled(5, 0)
+  for _ in 0..600 {
+    var party = party_of(3), mail = List<Notice>()
+    party.start(edit mail, ClientId(ann))
+    party.leave(edit mail, ClientId(bob))
+    for step in 0..6 {
+      before = party.game().view(bob)
+      for seat in [ann, cleo] {
+        view = party.game().view(seat)
+        move: Move = if step < 5 { :pick(view.pack[0]) } else { :place(view.hand[0]) }
+        party.play(edit mail, ClientId(seat), move)
+      }
+
+      position = position_chosen(before, party.game().view(bob))
+      if step == 0 { picked[position] += 1 }
+      if step == 5 { laid[position] += 1 }
+    }
+  }
+
+  expect picked.all(count => 50 < count < 150) and laid.all(count => 65 < count < 175)
+}
