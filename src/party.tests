@@ -1,3 +1,4 @@
+import tasks
 import ./bank { Stake }
 import ./physics
 import ./pieces { Marble, Piece }
@@ -231,4 +232,28 @@ test "for a player who has gone, each piece in the first pack or hand is chosen 
   }
 
   expect picked.all(count => 50 < count < 150) and laid.all(count => 65 < count < 175)
+}
+
+// Every try starts from a copy of one table, so everything that anyone has been sent is the same.
+// Counting pairs also shows that ann's piece says nothing of bob's.
+test "nothing that has happened at a table foretells the piece that's chosen for a player" {
+  var party = party_of(each(3, 4, 6)), mail = List<Notice>()
+  party.start(edit mail, ClientId(ann))
+  if each(false, true) { party.leave(edit mail, ClientId(bob)) }
+  while party.game().phase is :drafting | :building {
+    _ = tasks.sleep(90s)
+    before = [ann, bob].map(seat => party.game().view(seat))
+    on_offer = if before[0].phase is :drafting { before[0].pack.size } else { before[0].hand.size }
+    var counts = Map<List<Size>, Int>()
+    for _ in 0..50 * on_offer * on_offer {
+      var trial = copy party
+      mail.clear()
+      trial.keep_time(edit mail)
+      counts.increment(before.map(view => position_chosen(view, trial.game().view(view.seat))))
+    }
+
+    expect counts.size == on_offer * on_offer
+    expect counts.all((_, count) => 15 < count < 100)
+    party.keep_time(edit mail)
+  }
 }
