@@ -5,11 +5,6 @@ SPEC.md is a short brief, so the pieces, the numbers, the draft and the payouts 
 our own choices. The owner may want to decide these differently:
 
 - **Should a game outlive the server?** It doesn't. Chips are only points, and nothing is saved.
-- **May a player work out another's pieces from the draft?** They can. Whoever passes a pack knows
-  what was in it, so they know which piece the next player took if that one ran out of time or had
-  gone. If that goes on for a round of three players, they know three of that player's four
-  face-down pieces, and their places. Rule 5 is about what the server shows. A random default pick
-  would hide more.
 - **Should a stranger be able to spoil a game?** Tables have no password, so anyone who knows a name
   can fill that table or start its game. And anyone can start and leave 10,000 games in a few
   seconds, which drops every paused game. A limit on new games for each address would slow that.
@@ -19,15 +14,17 @@ our own choices. The owner may want to decide these differently:
 2. A marble stops at the first piece that it's too slow or too fast to pass, and nowhere else.
 3. Payouts and the carried-over pot add up exactly to the stakes. No chip is made or lost.
 4. I never stake chips that I don't have, and a bet on the exact place never loses me chips.
-5. Nobody sees my hand, my face-down pieces or my sealed bet before they're turned over.
+5. Nobody sees my hand, my face-down pieces or my sealed bet before they're turned over. Nothing
+   that they're sent foretells a piece that's chosen for me. What they work out from the packs that
+   they saw is part of the game.
 6. Nobody else can move for me, and a player who stalls or leaves can't hold up my game.
 7. When a game ends, the pot is empty, and the players' chips add up to exactly what they began with.
 8. My share of the last pot is never smaller than that of someone who was paid less than I was.
 9. A pass counts only for the marble that it names.
 
 ## Other rules that a player would notice
-- A player who runs out of time, or has gone, picks or places the first piece listed, and doesn't
-  bet. Nobody waits for a player who has gone. They keep their chips, and can still win.
+- Nobody waits for a player who has gone. They keep their chips, and can still win. If they rejoin,
+  they see what they hold and have laid, but aren't told which pieces were chosen for them.
 - While betting is on, a pass or a bet on another marble is refused with the name of the open one,
   even if the player has already moved. A `place` that comes too late lays its piece at the player's
   next place, if they still hold it.

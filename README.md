@@ -48,6 +48,10 @@ to those who lost most by rounding, and on a tie to whoever is earlier in the li
 nobody was paid anything, everyone gets back what they staked. Players who have gone share too, and
 the winners are named after that.
 
+A player who runs out of time, or has gone, doesn't bet. Their pick or their piece to lay is chosen
+at random, with each that's on offer equally likely. One who ran out of time is told which it was,
+and nobody else is.
+
 ### How a marble rolls
 
 Height is in centimeters above the table. So is speed, which is how high it could carry the marble,
@@ -92,6 +96,8 @@ step and plays its game to the end is only tested.
 - The others are sent nothing about a move, except the news if it ends the step. That news, and
   what `look` shows, is made from the reader's own view. `look` also names who is being waited for.
 - Each round is dealt from a deck of its own, which has every piece once.
+- A piece that's chosen for a player comes from a fresh random draw of their own, among all that
+  they have on offer, as the step ends.
 
 **Seats and time**
 
@@ -112,6 +118,7 @@ with messages that have been addressed. They don't show that wording a message n
 - That the other messages keep secrets too, such as the reply to a move that's taken, and those
   about leaving, rejoining and running out of time. src/talk.tests plays a round again with one
   player's secrets changed, and compares every byte that the others are sent.
+- That a player who ran out of time is told which piece was chosen, and that nobody else is.
 - That the shuffle is even, that a key is told only to its owner and lets them back in, and that two
   runs of the server share no key or deal.
 - That every table is checked on time, how long each step gets, and that a panic at one table

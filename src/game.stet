@@ -127,6 +127,16 @@ pub fn Game.takes_moves(self) -> Bool { @phase is :drafting | :building | :betti
 
 pub fn Game.awaits(self, seat: Size) -> Bool { @takes_moves() and not @players[seat].has_moved }
 
+// How many pieces a seat has to choose from. It's 0 unless they have yet to pick or place one.
+pub fn Game.pieces_on_offer(self, seat: Size) -> Size {
+  if not @awaits(seat) { return 0 }
+  match @phase {
+    :drafting => @players[seat].pack.size
+    :building => @players[seat].hand.size
+    else => 0
+  }
+}
+
 pub fn Game.is_last_settlement(self) -> Bool { @phase is :settled(_) and @round == @size - 1 }
 
 pub fn Game.is_over(self) -> Bool { @phase is :over(_) }
@@ -197,9 +207,11 @@ pub fn Game.play(edit self, seat: Size, move: Move) {
   player.has_moved = true
 }
 
-// Ends this step. Anyone who hasn't moved picks or places their first piece, or doesn't bet.
-pub fn Game.advance(edit self) {
+// Ends this step. Anyone who hasn't moved doesn't bet, or picks or places the piece whose position
+// in their pack or hand is their seat's number in `draws`.
+pub fn Game.advance(edit self, draws: [Int]) {
   require not @is_over()
+  proved require are_on_offer(self, draws)
   claim never panics
   claim @size == old @size and @decks == old @decks
 
@@ -210,8 +222,8 @@ pub fn Game.advance(edit self) {
   // Each step carries out the moves that were made in it, and leads to the step that the rules
   // give.
   claim match old @phase {
-    :drafting => is_after_pick(old self, self)
-    :building => is_after_placing(old self, self)
+    :drafting => is_after_pick(old self, self, draws)
+    :building => is_after_placing(old self, self, draws)
     :betting(marble) => is_after_betting(old self, self, marble)
     :rolling(face_up) => is_after_rolling(old self, self, face_up)
     :settled(_) if old @round == @size - 1 => is_after_last_round(old self, self)
@@ -220,8 +232,8 @@ pub fn Game.advance(edit self) {
   }
 
   match @phase {
-    :drafting => @finish_pick()
-    :building => @finish_placing()
+    :drafting => @finish_pick(draws)
+    :building => @finish_placing(draws)
     :betting(marble) => @finish_betting(marble)
     :rolling(face_up) => @roll_on(face_up)
     :settled(_) if @is_last_settlement() => @phase = :over(@bank.share_last_pot())
@@ -234,11 +246,11 @@ fn seat_before(seat: Size, size: Size) -> Int {
   if seat == 0 { size - 1 } else { seat - 1 }
 }
 
-fn Game.finish_pick(edit self) {
-  proved require @phase is :drafting
+fn Game.finish_pick(edit self, draws: [Int]) {
+  proved require @phase is :drafting and are_on_offer(self, draws)
 
-  for edit player in @players {
-    if not player.has_moved { player.hand.push(player.pack.remove(0)) }
+  for seat, edit player in @players {
+    if not player.has_moved { player.hand.push(player.pack.remove(draws[seat])) }
     player.has_moved = false
   }
 
@@ -251,11 +263,11 @@ fn Game.finish_pick(edit self) {
   }
 }
 
-fn Game.finish_placing(edit self) {
-  proved require @phase is :building
+fn Game.finish_placing(edit self, draws: [Int]) {
+  proved require @phase is :building and are_on_offer(self, draws)
 
-  for edit player in @players {
-    if not player.has_moved { player.laid.push(player.hand.remove(0)) }
+  for seat, edit player in @players {
+    if not player.has_moved { player.laid.push(player.hand.remove(draws[seat])) }
     player.has_moved = false
   }
 

@@ -3,19 +3,31 @@ import random
 // A game whose decks are in the order of the table of pieces.
 fn unshuffled(size: PlayerCount) -> Game { Game(size, List.filled(size, copy Piece.all[..])) }
 
+// Anyone who hasn't moved picks or places their first piece.
+fn Game.end_step(edit self) { @advance(List.filled(@size, 0)) }
+
 fn Game.advance_to(edit self, phase: Phase) {
-  while @phase != phase { @advance() }
+  while @phase != phase { @end_step() }
 }
 
 test "a pick goes into the hand, and the pack goes to the next seat" {
   var game = unshuffled(6)
   game.play(0, :pick(:towel))
   expect not game.awaits(0) and game.awaits(1)
-  game.advance()
+  game.end_step()
   expect game.awaits(0)
   expect game.players[0].hand == [:towel]
   expect game.players[1].pack == [:tray, :board, :tube]
   expect game.players[0].pack == [:jelly, :sink, :pancake]
+}
+
+test "only a player who hasn't moved is given the piece that's drawn for them" {
+  var game = unshuffled(3)
+  game.play(0, :pick(:tray))
+  expect List.filled_by(3, seat => game.pieces_on_offer(seat)) == [0, 6, 6]
+  game.advance([3, 5, 2])
+  expect game.players.map(player => player.hand[0]) == [:tray, :colander, :tin]
+  expect game.players[0].pack == [:icing, :teapot, :bagel, :whisk, :hose]
 }
 
 test "a player moves once in a step, with a piece that they have" {
@@ -28,7 +40,7 @@ test "a player moves once in a step, with a piece that they have" {
   game.advance_to(:building)
   expect game.play(1, :place(:tray)) fails :not_in_hand
   game.play(0, :place(:tray))
-  game.advance()
+  game.end_step()
   expect game.piece_at(0) == :tray
   expect game.play(0, :place(:tray)) fails :not_in_hand
 }
@@ -105,12 +117,12 @@ test "the reveal goes a piece at a time, and chips only move when it ends" {
     expect face_up == steps
     expect game.bank.chips == [58, 50, 60]
     steps += 1
-    game.advance()
+    game.end_step()
   }
 
   expect steps == 1 + max(stop, max(game.stops().glass, game.stops().steel))
   expect game.bank.chips == [66, 50, 60]
-  game.advance()
+  game.end_step()
   expect game.phase == :drafting and game.bank.pot == 4
 }
 
@@ -119,7 +131,7 @@ test "a game ends when everyone has laid the first piece once" {
   var game = unshuffled(size), leaders = List<Size>()
   while not game.is_over() {
     if game.phase == :rolling(0) { leaders.push(game.owner(0)) }
-    game.advance()
+    game.end_step()
   }
 
   expect leaders == List.filled_by(size, seat => seat)
@@ -183,7 +195,7 @@ test "in any game, the bets that were made are settled on the pieces that were l
       }
     }
 
-    game.advance()
+    game.advance(List.filled_by(size, seat => rng.below(max(1, game.pieces_on_offer(seat)))))
     view = game.view(0)
     if view.phase is :settled(payouts) {
       expect Set.of(view.track.filter_map(slot => slot.piece)).size == view.track.size

@@ -120,14 +120,20 @@ spec fn is_after_last_round(was: Game, now: Game) -> Bool {
     and bank.is_last_pot_shared(was.bank, now.bank, shares)
 }
 
-// Whoever didn't pick takes the first piece, and then each pack goes to the next seat.
-spec fn is_after_pick(was: Game, now: Game) -> Bool {
+pub spec fn are_on_offer(game: Game, draws: [Int]) -> Bool {
+  draws.size == game.size and every seat in 0..game.size {
+    game.pieces_on_offer(seat) == 0 or 0 <= draws[seat] < game.pieces_on_offer(seat)
+  }
+}
+
+// Whoever didn't pick takes the piece that was drawn, and then each pack goes to the next seat.
+spec fn is_after_pick(was: Game, now: Game, draws: [Int]) -> Bool {
   now.round == was.round
     and identical(now.bank, was.bank)
     and now.size == was.size
     and every seat, player in was.players {
-      hand = if player.has_moved { player.hand } else { player.hand + player.pack[..1] }
-      pack = if player.has_moved { player.pack } else { player.pack[1..] }
+      hand = if player.has_moved { player.hand } else { player.hand + [player.pack[draws[seat]]] }
+      pack = if player.has_moved { player.pack } else { player.pack.without(draws[seat]) }
       next_seat = if seat + 1 == was.size { 0 } else { seat + 1 }
       now.players[seat].hand == hand
         and not now.players[seat].has_moved
@@ -141,14 +147,14 @@ spec fn is_after_pick(was: Game, now: Game) -> Bool {
     }
 }
 
-// Whoever didn't place a piece lays their first.
-spec fn is_after_placing(was: Game, now: Game) -> Bool {
+// Whoever didn't place a piece lays the one that was drawn.
+spec fn is_after_placing(was: Game, now: Game, draws: [Int]) -> Bool {
   now.round == was.round
     and identical(now.bank, was.bank)
     and now.size == was.size
     and every seat, player in was.players {
-      laid = if player.has_moved { player.laid } else { player.laid + player.hand[..1] }
-      hand = if player.has_moved { player.hand } else { player.hand[1..] }
+      laid = if player.has_moved { player.laid } else { player.laid + [player.hand[draws[seat]]] }
+      hand = if player.has_moved { player.hand } else { player.hand.without(draws[seat]) }
       now.players[seat].laid == laid
         and now.players[seat].hand == hand
         and not now.players[seat].has_moved

@@ -332,15 +332,46 @@ fn Party.advance(edit self, edit mail: List<Notice>) {
   }
 
   var next = copy @game()
-  next.advance()
+  @end_step(edit mail, edit next)
 
   // There's no round to come, so the last pot is shared out with no pause.
   if next.is_last_settlement() {
     @tell_news(edit mail, next)
-    next.advance()
+    @end_step(edit mail, edit next)
   }
 
   @begin_step(edit mail, next)
+}
+
+// Chooses a piece for anyone who hasn't, and tells them which if they're there. The draws are made
+// only now, and not from a seed, so that nothing which was sent earlier can foretell them.
+fn Party.end_step(self, edit mail: List<Notice>, edit next: Game) {
+  proved require next.size == @seats.size
+  claim next.size == @seats.size and next.step() > (old next).step()
+  claim every seat in 0..next.size { next.awaits(seat) == next.takes_moves() }
+  claim if (old next).takes_moves() { not next.is_over() and not next.is_last_settlement() }
+
+  // Nobody is sent anything unless someone who is there has yet to move.
+  claim (old mail).is_prefix_of(mail)
+  claim mail == old mail
+    or any at, seat in @seats { seat.client is not none and (old next).awaits(at) }
+
+  // Each seat has a draw of its own, among all the pieces that it has on offer.
+  claim before Game.advance(ended, draws) {
+    Random.below.calls.size == draws.size and every seat, draw in draws {
+      Random.below.calls[seat].args.n == ended.pieces_on_offer(seat)
+        and Random.below.calls[seat].result == draw
+    }
+  }
+
+  draws = List.filled_by(next.size, seat => Random.below(next.pieces_on_offer(seat)))
+  for at, seat in @seats {
+    if seat.client is some(client) and next.pieces_on_offer(at) > 0 {
+      mail.push(Notice { to: client, text: story.chosen_for(next.view(at), draws[at]) })
+    }
+  }
+
+  next.advance(draws)
 }
 
 fn Party.tell_news(self, edit mail: List<Notice>, next: Game) {

@@ -61,8 +61,15 @@ test "a key that's nearly right, or is from another table with the same names, t
 
 type Doing = thinking | moved | gone | moved_and_gone
 
-fn Party.pick_first(edit self, edit mail: List<Notice>, seat: Size) {
-  @play(edit mail, ClientId(seat), :pick(@game().view(seat).pack[0]))
+fn Party.make_any_move(edit self, edit mail: List<Notice>, seat: Size) {
+  view = @game().view(seat)
+  move: Move = match view.phase {
+    :drafting => :pick(view.pack[0])
+    :betting(marble) => :pass(marble)
+    else => :place(view.hand[0])
+  }
+
+  @play(edit mail, ClientId(seat), move)
 }
 
 test "whenever a player is told who the game is waiting for, it's waiting for just them" (
@@ -73,12 +80,12 @@ test "whenever a player is told who the game is waiting for, it's waiting for ju
   var party = party_of(size), mail = List<Notice>()
   party.start(edit mail, ClientId(0))
   for seat in 2..size {
-    if doings[seat] is :moved | :moved_and_gone { party.pick_first(edit mail, seat) }
+    if doings[seat] is :moved | :moved_and_gone { party.make_any_move(edit mail, seat) }
     if doings[seat] is :gone | :moved_and_gone { party.leave(edit mail, ClientId(seat)) }
   }
 
   mail.clear()
-  party.pick_first(edit mail, 0)
+  party.make_any_move(edit mail, 0)
   party.look(edit mail, ClientId(0))
   _ = party.rejoin(edit mail, ClientId(9), party.seats[0].key)
   lists = mail.filter_map(notice => notice.text.cut_text("Waiting for ").1.map(rest => Text(rest)))
@@ -89,7 +96,7 @@ test "whenever a player is told who the game is waiting for, it's waiting for ju
     for name in list.trim_suffix(".\n").split_text(", ") {
       seat = rest.names().find(name) else panic("nobody has that name")
       expect rest.seats[seat].client is not none and rest.game().view(seat).hand.is_empty()
-      rest.pick_first(edit mail, seat)
+      rest.make_any_move(edit mail, seat)
     }
 
     expect rest.game().awaits(0)
@@ -219,12 +226,7 @@ test "for a player who has gone, each piece in the first pack or hand is chosen 
     party.leave(edit mail, ClientId(bob))
     for step in 0..6 {
       before = party.game().view(bob)
-      for seat in [ann, cleo] {
-        view = party.game().view(seat)
-        move: Move = if step < 5 { :pick(view.pack[0]) } else { :place(view.hand[0]) }
-        party.play(edit mail, ClientId(seat), move)
-      }
-
+      for seat in [ann, cleo] { party.make_any_move(edit mail, seat) }
       position = position_chosen(before, party.game().view(bob))
       if step == 0 { picked[position] += 1 }
       if step == 5 { laid[position] += 1 }
@@ -255,5 +257,33 @@ test "nothing that has happened at a table foretells the piece that's chosen for
     expect counts.size == on_offer * on_offer
     expect counts.all((_, count) => 15 < count < 100)
     party.keep_time(edit mail)
+  }
+}
+
+test "a player who runs out of time is told which piece was chosen, and nobody else is" {
+  var party = party_of(3), mail = List<Notice>()
+  party.start(edit mail, ClientId(ann))
+  for step in 0..12 {
+    for seat in [ann, cleo] { party.make_any_move(edit mail, seat) }
+    mail.clear()
+    _ = tasks.sleep(90s)
+    party.keep_time(edit mail)
+
+    after = party.game().view(bob)
+    chosen = if step < 5 {
+      "The {after.hand[step].title} is picked for you.\n"
+    } else if step < 9 {
+      number = [2, 5, 8, 11][step - 5]
+      piece = after.track[number - 1].piece else panic("bob has laid nothing there")
+      "The {piece.title} is laid face down for you, as piece {number}.\n"
+    } else {
+      ""
+    }
+
+    for seat in [ann, bob, cleo] {
+      news = story.news(party.game().view(seat), party.names())
+      expect told_to(mail, seat)
+        == "Time's up for bob.\n{if seat == bob { chosen } else { "" }}{news}"
+    }
   }
 }

@@ -62,6 +62,12 @@ pub fn confirmation(move: Move) -> Text {
   }
 }
 
+// Tells a player who ran out of time of the piece at position `draw` in their pack or hand.
+pub fn chosen_for(view: View, draw: Int) -> Text {
+  if view.phase is :drafting { return "The {view.pack[draw].title} is picked for you.\n" }
+  "The {view.hand[draw].title} is laid face down for you, as piece {gaps(view)[0]}.\n"
+}
+
 fn names_where(names: [Text], is_wanted: fn(Size) -> Bool) -> List<Text> {
   var wanted = List<Text>()
   for seat, name in names {

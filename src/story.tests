@@ -12,8 +12,11 @@ fn new_game() -> Game {
   Game(3, List.filled(3, deck))
 }
 
+// Anyone who hasn't moved picks or places their first piece.
+fn end_step(edit game: Game) { game.advance([0, 0, 0]) }
+
 fn advance_to(edit game: Game, phase: Phase) {
-  while game.phase != phase { game.advance() }
+  while game.phase != phase { end_step(edit game) }
 }
 
 test "a round begins with the chips, the player's places and a pack" {
@@ -37,7 +40,7 @@ test "the reveal tells of each marble until it stops" {
 
     """
 
-  game.advance()
+  end_step(edit game)
   expect news(game.view(0), names) == """
 
     Piece 3, from cleo: wooden-spoon jump (entry speed: 7 to 16)
@@ -53,7 +56,7 @@ test "the settlement shows where the marbles lie, and what each bet is paid" {
   game.play(0, :bet(:cork, :piece(2), 2))
   game.play(2, :bet(:cork, :mug, 9))
   advance_to(edit game, :rolling(3))
-  game.advance()
+  end_step(edit game)
 
   text = news(game.view(1), names)
   expect text.contains("    2  bob   bagel loop <- cork\n")
@@ -67,7 +70,7 @@ test "the settlement shows where the marbles lie, and what each bet is paid" {
 
     """)
 
-  while not game.is_over() { game.advance() }
+  while not game.is_over() { end_step(edit game) }
   expect news(game.view(1), names).ends_with("\nGame over: ann wins with 69 chips!\n")
 }
 
@@ -87,7 +90,7 @@ test "an overview shows a sealed bet only to its owner, and says whose move it i
 test "every step of a game can be told to every player, and a tie is shared" {
   var game = new_game()
   while not game.is_over() {
-    game.advance()
+    end_step(edit game)
     for seat in 0..3 {
       view = game.view(seat)
       expect news(view, names).contains("Your move") == game.awaits(seat)
@@ -107,12 +110,12 @@ test "every step of a game can be told to every player, and a tie is shared" {
 test "a player is never asked for more chips than they have" {
   var game = new_game()
   for stake in [10, 10, 10, 10, 10, 6, 4] {
-    while game.phase is not :betting(_) { game.advance() }
+    while game.phase is not :betting(_) { end_step(edit game) }
     :betting(marble) = game.phase else panic("it's time to bet")
     most = if stake == 4 { 4 } else { 10 }
     expect news(game.view(0), names).contains("CHIPS is 1 to {most}.")
     game.play(0, :bet(marble, :piece(9), Stake(stake)))
-    game.advance()
+    end_step(edit game)
   }
 
   expect news(game.view(0), names)
