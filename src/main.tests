@@ -204,6 +204,18 @@ test "a pass that's sent twice, or too late, doesn't cost a player their next be
   })
 }
 
+test "a bet on piece 1 isn't offered, and is refused without taking any chips" with scenarios {
+  with_server(() => {
+    build_track()
+    expect send("ann", "bet cork 1 5\n")
+      .ends_with("Sorry: no marble can stop at piece 1, so choose a later spot.\n")
+    expect send("ann", "look\n").contains("SPOT is 2 to 12 or mug")
+    expect send("ann", "bet cork 2 5\n").starts_with("Your bet is sealed.")
+    for name in trio[1..] { _ = send(name, "pass cork\n") }
+    expect send("ann", "look\n").contains("Chips: ann 55, bob 60, cleo 60.")
+  })
+}
+
 test "a player who stalls is only waited for until time is up" with scenarios {
   with_server(() => {
     told = start_game()
