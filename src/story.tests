@@ -1,3 +1,4 @@
+import random
 import ./bank { Stake }
 import ./game { Game, Phase }
 
@@ -13,7 +14,7 @@ fn new_game() -> Game {
 }
 
 // Anyone who hasn't moved picks or places their first piece.
-fn end_step(edit game: Game) { game.advance([0, 0, 0]) }
+fn end_step(edit game: Game) { game.advance(List.filled(game.size, 0)) }
 
 fn advance_to(edit game: Game, phase: Phase) {
   while game.phase != phase { end_step(edit game) }
@@ -105,6 +106,39 @@ test "every step of a game can be told to every player, and a tie is shared" {
     Game over: ann, bob, cleo share the win with 60 chips!
 
     """
+}
+
+// Searches for tracks that take a marble further and further, and notes where it stops on the way.
+fn reachable_places(marble: Marble, track_size: Size) -> Set<Int> {
+  var rng = random.new(1), places = Set<Int>(), best = copy Piece.all[..]
+  for _ in 0..5000 {
+    var deck = copy best
+    deck.swap(rng.below(track_size), rng.below(deck.size))
+    stop = physics.roll(deck[..track_size], marble).stop()
+    places.add(stop)
+    if stop >= physics.roll(best[..track_size], marble).stop() { best = deck }
+  }
+
+  places
+}
+
+test "the spots that are offered, and that take a bet, are just those where the marble can stop" {
+  (size, marble) = (each(3, 5), each(Marble.all))
+  var game = Game(size, List.filled(size, copy Piece.all[..]))
+  advance_to(edit game, :betting(marble))
+  last = game.view(0).track.size
+  places = reachable_places(marble, last)
+  for place in -1..=last + 1 {
+    var trial = copy game, is_taken = true
+    trial.play(0, :bet(marble, if place > last { :mug } else { :piece(place) }, 1)) catch _ {
+      is_taken = false
+    }
+
+    expect (place, is_taken) == (place, places.has(place))
+  }
+
+  first = places.keys().min() else panic("a marble stops somewhere")
+  expect ask_for_bet(game.view(0), marble).contains("SPOT is {first} to {last} or mug")
 }
 
 test "a player is never asked for more chips than they have" {
