@@ -61,7 +61,7 @@ so energy is weight × (height + speed). Cork weighs 1, glass 2 and steel 3. Eac
 A piece turns its *drop* into speed, but can't drop below the tabletop, and takes its *friction* off
 the speed. Rough things slow a light marble most, and soft things a heavy one. A marble stops at a
 piece if it arrives outside the piece's *entry speed*, or would leave it with no speed. Nothing can
-stop a marble at piece 1, so whoever lays that has no sure bet.
+stop a marble at piece 1, so whoever lays that has no sure bet, and a bet on it is refused.
 
 ## What's proved
 

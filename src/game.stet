@@ -37,6 +37,7 @@ pub type Refusal =
   | not_in_pack
   | not_in_hand
   | no_such_spot
+  | first_piece
   | too_few_chips
 
 // Everything here but `has_moved` is the player's secret.
@@ -144,7 +145,8 @@ pub fn Game.is_over(self) -> Bool { @phase is :over(_) }
 fn place_of(spot: Spot, track_size: Size) -> Size {
   match spot {
     :mug => track_size + 1
-    :piece(number) if 1 <= number <= track_size => number
+    :piece(1) => fail Refusal.first_piece  // No marble can stop there.
+    :piece(number) if 2 <= number <= track_size => number
     :piece(_) => fail Refusal.no_such_spot
   }
 }

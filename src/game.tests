@@ -65,6 +65,7 @@ test "a bet has to be on the open marble, and on the track" {
   var game = ready_to_bet()
   expect game.play(0, :bet(:steel, :mug, 1)) fails :wrong_marble(:cork)
   expect game.play(0, :bet(:cork, :piece(each(-1, 0, 13)), 1)) fails :no_such_spot
+  expect game.play(0, :bet(:cork, :piece(1), 1)) fails :first_piece
   game.play(0, :bet(:cork, :piece(12), 1))
   expect game.play(0, :pass(:cork)) fails :already_moved
 
@@ -153,8 +154,8 @@ fn random_move(view: View, edit rng: random.Rng) -> Move {
     :building => :place(rng.choice(view.hand) else panic("an empty hand"))
     :betting(marble) => {
       stake = Stake.of(rng.below(1 + min(10, view.bank.chips[view.seat]))) else return :pass(marble)
-      number = rng.below(view.track.size + 1)
-      :bet(marble, if number == 0 { :mug } else { :piece(number) }, stake)
+      number = 2 + rng.below(view.track.size)
+      :bet(marble, if number > view.track.size { :mug } else { :piece(number) }, stake)
     }
     :rolling(_) | :settled(_) | :over(_) => panic("no move is awaited")
   }

@@ -64,6 +64,7 @@ spec fn refusal_for(view: View, move: Move) -> Refusal? {
     :place(piece) if not view.hand.has(piece) => :not_in_hand
     :bet(marble, _, _) if view.phase != :betting(marble) => :wrong_phase
     :bet(_, :piece(number), _) if number < 1 or number > view.track.size => :no_such_spot
+    :bet(_, :piece(1), _) => :first_piece
     :bet(_, _, stake) if stake > (view.bank.chips.get(view.seat) else 0) => :too_few_chips
     :pass(marble) if view.phase != :betting(marble) => :wrong_phase
     else => none

@@ -119,7 +119,7 @@ fn ask_for_bet(view: View, marble: Marble) -> Text {
     return "You have no chips to bet on {marble.name}.\nYour move: pass {marble.name}\n"
   }
 
-  "Where will {marble.name} stop? SPOT is 1 to {view.track.size} or mug, and CHIPS is 1 to {most}.\n"
+  "Where will {marble.name} stop? SPOT is 2 to {view.track.size} or mug, and CHIPS is 1 to {most}.\n"
     + "Your move: bet {marble.name} SPOT CHIPS, or pass {marble.name}\n"
 }
 

@@ -106,6 +106,7 @@ table explain_game(refusal: game.Refusal) -> Text {
   :not_in_pack        => "that piece isn't in this pack."
   :not_in_hand        => "that piece isn't in your hand."
   :no_such_spot       => "the track has no piece with that number."
+  :first_piece        => "no marble can stop at piece 1, so choose a later spot."
   :too_few_chips      => "you don't have that many chips."
 }
 

@@ -32,11 +32,11 @@ fn legal_moves(screen: Str) -> List<Text> {
   prompt = screen.lines().last() else ""
   match prompt.words().list() {
     ["Your", "move:", "bet", marble, ..] => {
-      spots = if screen.contains("SPOT is 1 to 10 ") { 10 } else { 12 }
+      spots = if screen.contains("SPOT is 2 to 10 ") { 10 } else { 12 }
       var lines: List<Text> = [prompt.cut_text(", or ").1 else panic("no way to pass")]
       for stake in 1..=10 {
         lines.push("bet {marble} mug {stake}")
-        for spot in 1..=spots { lines.push("bet {marble} {spot} {stake}") }
+        for spot in 2..=spots { lines.push("bet {marble} {spot} {stake}") }
       }
 
       lines
@@ -56,7 +56,12 @@ fn snoop(client: ClientId) -> Text {
   var lines: List<Text> = ["start", "pieces", "help", "pass", "join oak zed", "rejoin oak bob"]
   for piece in Piece.all { lines.append(["pick {piece.name}", "place {piece.name}"]) }
   for marble in Marble.all {
-    lines.append(["bet {marble.name} 7 7", "bet {marble.name} 13 1", "pass {marble.name}"])
+    lines.append([
+      "bet {marble.name} 7 7",
+      "bet {marble.name} 13 1",
+      "bet {marble.name} 1 1",
+      "pass {marble.name}",
+    ])
   }
 
   for line in lines {

@@ -68,9 +68,9 @@ async def play(reader, writer, rng):
             writer.write(f"{match[1]} {name}\n".encode())
             if match[1] == "place":
                 now["laid"].append(title)
-        elif match := re.match(r"Where will (\w+) stop\? SPOT is 1 to (\d+) .* 1 to (\d+)", line):
+        elif match := re.match(r"Where will (\w+) stop\? SPOT is 2 to (\d+) .* 1 to (\d+)", line):
             marble, size = match[1], int(match[2])
-            place, stake = rng.randint(1, size + 1), rng.randint(1, int(match[3]))
+            place, stake = rng.randint(2, size + 1), rng.randint(1, int(match[3]))
             writer.write(f"bet {marble} {'mug' if place > size else place} {stake}\n".encode())
             now["bets"].append((marble, place, stake))
         elif match := re.match(r"Your move: (pass \w+\n)", line):
