@@ -287,3 +287,16 @@ test "a player who runs out of time is told which piece was chosen, and nobody e
     }
   }
 }
+
+test "when a short pot shrinks a payout, the settlement says what was due and what the pot held" {
+  var party = party_of(3), mail = List<Notice>()
+  party.start(edit mail, ClientId(ann))
+  party.play_round(edit mail, [(ann, :cork, 10, 0), (bob, :cork, 5, 3)])
+  told = told_to(mail, each(ann, bob, cleo))
+  expect told.contains(", and is paid 15.\n")
+  expect told.contains("""
+    The payouts shrank in proportion, because 40 was due and the pot held 15.
+    Staked 15, paid 15.
+    Chips: ann 65, bob 55, cleo 60. Carried-over pot: 0.
+    """)
+}
