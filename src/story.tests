@@ -20,6 +20,11 @@ fn advance_to(edit game: Game, phase: Phase) {
   while game.phase != phase { end_step(edit game) }
 }
 
+fn laid_track(game: Game) -> List<Piece> {
+  slots = game.view(0).track
+  List.filled_by(slots.size, at => game.view(slots[at].owner).track[at].piece else panic("a gap"))
+}
+
 test "a round begins with the chips, the player's places and a pack" {
   lines = news(new_game().view(1), names).lines().map(line => Text(line))
   expect lines[1] == "=== Round 1 of 3 ==="
@@ -73,6 +78,31 @@ test "the settlement shows where the marbles lie, and what each bet is paid" {
 
   while not game.is_over() { end_step(edit game) }
   expect news(game.view(1), names).ends_with("\nGame over: ann wins with 69 chips!\n")
+}
+
+type Miss = Int where 0 <= it <= 2
+
+test "a settlement explains itself just when someone is paid less than the odds" (
+  rounds: [[(Stake, Miss)?; 3]; 3],
+) {
+  var game = new_game()
+  for bets in rounds {
+    advance_to(edit game, :betting(:cork))
+    var due = 0, held = game.view(0).bank.pot
+    stop = physics.roll(laid_track(game), :cork).stop()
+    for seat, bet in bets {
+      (stake, miss) = bet else continue
+      game.play(seat, :bet(:cork, :piece(stop + miss), stake))
+      due += [4, 1, 0][miss] * stake
+      held += stake
+    }
+
+    while game.phase is not :settled(_) { end_step(edit game) }
+    text = news(game.view(0), names)
+    is_underpaid = held - game.view(0).bank.pot < due
+    expect text.contains(" was due") == is_underpaid
+    expect text.contains("because {due} was due and the pot held {held}.\n") == is_underpaid
+  }
 }
 
 test "an overview shows a sealed bet only to its owner, and says whose move it is" {
