@@ -40,7 +40,8 @@ step of a round, everyone moves at once and in secret.
 
 5. **Settle.** The stakes go into the pot. A bet on the exact place is paid 4 times its stake, and
    one that's a place away gets its stake back. If the pot can't cover that, every payout shrinks
-   in proportion, rounded down. What's left is carried over to the next round.
+   in proportion, rounded down, and the settlement says so. What's left is carried over to the next
+   round.
 
 After the last round, the whole pot is shared out in proportion to what each player was paid in that
 game, counting stakes that were given back. Each share is rounded down. The spare chips go one each

@@ -112,7 +112,8 @@ pub fn Bank.take_bet(edit self, bet: Bet) {
   @bets.push(bet)
 }
 
-pub data Payout { bet: Bet, paid: Int }
+// `paid` is less than `due` if the pot was short.
+pub data Payout { bet: Bet, due: Int, paid: Int }
 
 // Works out what each bet is paid, from a pot that includes their stakes.
 fn payouts_for(bets: [Bet], stops: Stops, pot: Int) -> List<Payout> {
@@ -122,14 +123,16 @@ fn payouts_for(bets: [Bet], stops: Stops, pot: Int) -> List<Payout> {
     result[at].bet == bets[at] and is_fair(result[at], bets, stops, pot)
   }
 
-  shares = share_out(bets.map(bet => prize(bet, stops)), pot)
-  List.filled_by(bets.size, at => Payout { bet: bets[at], paid: shares[at] })
+  prizes = bets.map(bet => prize(bet, stops))
+  shares = share_out(prizes, pot)
+  List.filled_by(bets.size, at => Payout { bet: bets[at], due: prizes[at], paid: shares[at] })
 }
 
 spec fn is_fair(payout: Payout, bets: [Bet], stops: Stops, pot: Int) -> Bool {
   due = owed(payout.bet, stops)
   total = bets.sum(bet => owed(bet, stops))
-  payout.paid >= 0
+  payout.due == due
+    and payout.paid >= 0
     and payout.paid == if total <= pot or total <= 0 { due } else { due * pot / total }
 }
 

@@ -173,7 +173,8 @@ fn expected_payouts(view: View, bets: [Bet], carried: Int) -> List<Payout> {
   pot = carried + bets.sum(bet => bet.stake)
   List.filled_by(bets.size, at => {
     due = prizes[at]
-    Payout { bet: bets[at], paid: if prizes.sum() > pot { due * pot / prizes.sum() } else { due } }
+    paid = if prizes.sum() > pot { due * pot / prizes.sum() } else { due }
+    Payout { bet: bets[at], due, paid }
   })
 }
 

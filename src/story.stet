@@ -203,7 +203,13 @@ fn settlement(view: View, payouts: [Payout], names: [Text]) -> Text {
   }
 
   staked = payouts.sum(payout => payout.bet.stake)
+  due = payouts.sum(payout => payout.due)
   paid = payouts.sum(payout => payout.paid)
+  if paid < due {
+    held = paid + view.bank.pot
+    text.add("The payouts shrank in proportion, because {due} was due and the pot held {held}.\n")
+  }
+
   "{text}Staked {staked}, paid {paid}.\n{chips(view, names)}"
 }
 

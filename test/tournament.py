@@ -133,6 +133,8 @@ def audit(players, pieces):
         for each in told:
             text = each["text"]
             assert text.endswith(scores), (text, scores)
+            shortfalls = re.findall(r"(\d+) was due and the pot held (\d+)", text)
+            assert shortfalls == ([(str(due), str(available))] if due > available else []), text
             revealed = [int(n) for n in re.findall(r"^Piece (\d+),", text, re.M)]
             assert revealed == list(range(1, min(max(stops.values()), len(track)) + 1)), text
             for marble, stop in stops.items():
