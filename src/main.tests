@@ -90,6 +90,8 @@ test "a mistake is explained, and the player can carry on" with scenarios {
     _ = receive("bob")
     expect send("bob", "\n") == ""
     expect send("bob", "dance\n") == "Sorry: that isn't a command. Type help to list them.\n"
+    expect send("bob", "join oak\n") == "Sorry: to sit down, type join TABLE NAME.\n"
+    expect send("bob", "rejoin oak\n") == "Sorry: to take your seat again, type rejoin TABLE KEY.\n"
     expect send("bob", "look\n") == "Sorry: you aren't at a table. Type join TABLE NAME.\n"
     expect send("bob", "join oak ANN\n") == "Sorry: someone at that table has that name.\n"
     expect send("ann", "join elm ann\n") == "Sorry: you're already at a table. Type leave first.\n"
