@@ -19,11 +19,21 @@ pub type Command =
   | start
   | play(Move)
 
-pub type Mistake = unknown_command | bad_name | bad_piece | bad_bet | bad_stake | bad_pass
+pub type Mistake =
+  | unknown_command
+  | bad_join
+  | bad_rejoin
+  | bad_name
+  | bad_piece
+  | bad_bet
+  | bad_stake
+  | bad_pass
 
 pub fn Mistake.explain(self) -> Text {
   match self {
     :unknown_command => "that isn't a command. Type help to list them."
+    :bad_join => "to sit down, type join TABLE NAME."
+    :bad_rejoin => "to take your seat again, type rejoin TABLE KEY."
     :bad_name => "a name has 1 to 16 letters (a to z), digits or hyphens."
     :bad_piece => "name one piece, by the first word on its line."
     :bad_bet => "a bet looks like bet cork 4 10, or bet steel mug 2."
@@ -57,7 +67,9 @@ pub fn parse(line: [u8]) -> Command? fails Mistake {
     ["pieces"] => :pieces
     ["quit"] => :quit
     ["join", table_name, name] => :join(parse_name(table_name), parse_name(name))
+    ["join", ..] => fail Mistake.bad_join
     ["rejoin", table_name, key] => :rejoin(parse_name(table_name), key)
+    ["rejoin", ..] => fail Mistake.bad_rejoin
     ["leave"] => :leave
     ["look"] => :look
     ["start"] => :start
@@ -99,6 +111,7 @@ expect parse("pick kettle") fails :bad_piece
 expect parse("bet cork 4 {each("0", "-1", "11", "all", "99999999999999999999")}") fails :bad_stake
 expect parse("  JOIN\tOak  Ann-2 ") == :join("oak", "ann-2")
 expect parse(" ") is none
-expect parse("join oak") fails :unknown_command
+expect parse("join oak") fails :bad_join
+expect parse("dance") fails :unknown_command
 expect parse("join oak seventeen-letters") fails :bad_name
 expect parse("join oak a\u{1b}[2J") fails :bad_name
