@@ -76,7 +76,8 @@ stop a marble at piece 1, so whoever lays that has no sure bet, and a bet on it 
 - No chip is made or lost, nobody stakes chips that they don't have, and an exact bet is paid at
   least its stake.
 - The last pot is shared by the rule above, and nobody's share is smaller than that of someone who
-  was paid less. The game ends with an empty pot, and the players hold all the chips they began with.
+  was paid less. A game ends with an empty pot, and the players' chips add up to what they began
+  with.
 
 **Moves and steps**
 
@@ -97,8 +98,8 @@ step and plays its game to the end is only tested.
 - The others are sent nothing about a move, except the news if it ends the step. That news, and
   what `look` shows, is made from the reader's own view. `look` also names who is being waited for.
 - Each round is dealt from a deck of its own, which has every piece once.
-- A piece that's chosen for a player comes from a fresh random draw of their own, among all that
-  they have on offer, as the step ends.
+- A piece is chosen for a player by a fresh random draw of their own, among all that
+  they have on offer. That a table ends every step that way is only tested.
 
 **Seats and time**
 

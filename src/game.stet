@@ -130,6 +130,9 @@ pub fn Game.awaits(self, seat: Size) -> Bool { @takes_moves() and not @players[s
 
 // How many pieces a seat has to choose from. It's 0 unless they have yet to pick or place one.
 pub fn Game.pieces_on_offer(self, seat: Size) -> Size {
+  // They're the very pieces that the player is shown, and asked to choose among.
+  claim if seat < @size { result == offered_in(@view(seat)).size }
+
   if not @awaits(seat) { return 0 }
   match @phase {
     :drafting => @players[seat].pack.size

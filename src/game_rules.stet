@@ -121,6 +121,11 @@ spec fn is_after_last_round(was: Game, now: Game) -> Bool {
     and bank.is_last_pot_shared(was.bank, now.bank, shares)
 }
 
+spec fn offered_in(view: View) -> [Piece] {
+  if view.is_awaited.get(view.seat) != true { return [] }
+  if view.phase is :drafting { view.pack } else if view.phase is :building { view.hand } else { [] }
+}
+
 pub spec fn are_on_offer(game: Game, draws: [Int]) -> Bool {
   draws.size == game.size and every seat in 0..game.size {
     game.pieces_on_offer(seat) == 0 or 0 <= draws[seat] < game.pieces_on_offer(seat)

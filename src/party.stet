@@ -340,7 +340,10 @@ fn Party.advance(edit self, edit mail: List<Notice>) {
     @end_step(edit mail, edit next)
   }
 
+  prove @contest is some(contest) and next.step() > contest.game.step()
+  prove every seat in 0..next.size { next.awaits(seat) == next.takes_moves() }
   @begin_step(edit mail, next)
+  prove has_moved_on(old self, self)
 }
 
 // Chooses a piece for anyone who hasn't, and tells them which if they're there. The draws are made
@@ -381,6 +384,7 @@ fn Party.tell_news(self, edit mail: List<Notice>, next: Game) {
 
 fn Party.begin_step(edit self, edit mail: List<Notice>, take next: Game) {
   proved require next.size == @seats.size
+  claim if next.is_over() { @contest is none } else { identical(@seats, old @seats) }
 
   // Until the game is over, each player is only sent the news in their own view.
   claim (old mail).is_prefix_of(mail)
