@@ -1,13 +1,7 @@
 # Notes
 
 ## Open questions
-SPEC.md is a short brief, so the pieces, the numbers, the draft and the payouts in README.md are
-our own choices. The owner may want to decide these differently:
-
-- **Should a game outlive the server?** It doesn't. Chips are only points, and nothing is saved.
-- **Should a stranger be able to spoil a game?** Tables have no password, so anyone who knows a name
-  can fill that table or start its game. And anyone can start and leave 10,000 games in a few
-  seconds, which drops every paused game. A limit on new games for each address would slow that.
+None.
 
 ## What must always hold
 1. A marble never has more energy than its starting height gave it.

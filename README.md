@@ -12,6 +12,9 @@ do for playing.
 `--move-time 90s` sets the time for each move, and `--reveal-time 2s` the pause after each piece is
 turned over. Games are kept in memory, and connections aren't encrypted.
 
+The server is meant for people who trust each other. There are no passwords or limits for each
+address, so a stranger can fill a table, or start enough games to push out the paused ones.
+
 Each player connects, as with `nc 127.0.0.1 9000`, and sits at the same table:
 
     join oak ann
