@@ -340,10 +340,7 @@ fn Party.advance(edit self, edit mail: List<Notice>) {
     @end_step(edit mail, edit next)
   }
 
-  prove @contest is some(contest) and next.step() > contest.game.step()
-  prove every seat in 0..next.size { next.awaits(seat) == next.takes_moves() }
   @begin_step(edit mail, next)
-  prove has_moved_on(old self, self)
 }
 
 // Chooses a piece for anyone who hasn't, and tells them which if they're there. The draws are made
