@@ -15,6 +15,13 @@ None.
 7. When a game ends, the pot is empty, and the players' chips add up to exactly what they began with.
 8. My share of the last pot is never smaller than that of someone who was paid less than I was.
 9. A pass counts only for the marble that it names.
+10. A computer player never cheats: its moves don't depend on the decks, or on anyone else's pack,
+    hand, face-down pieces or sealed bet.
+11. A computer player makes exactly one legal move in each step that takes moves, and I never wait
+    for it.
+12. No game moves on while there's no person at its table.
+
+Rules 4 to 9 protect a computer player as they do a person.
 
 ## Other rules that a player would notice
 - Nobody waits for a player who has gone. They keep their chips, and can still win. If they rejoin,
@@ -28,17 +35,26 @@ None.
 - Players with equal chips share the win. After a game, those still there can start another.
 - Anyone who knows a table's name can join it, except during a game. A name has 1 to 16 letters,
   digits or hyphens. Case doesn't matter in anything that's typed.
-- Each player is given a key as a game starts. `rejoin TABLE KEY` takes their seat, even from a
+- `bot` at a full table is refused, even if some of the six are computer players. Only a person's
+  `join` makes one get up, and not if they ask for a name that's at the table.
+- A computer player has no key, and never takes over for a person who has gone. It stays for the
+  table's next game, even after one that's called off, so long as a person is there.
+- Each person is given a key as a game starts. `rejoin TABLE KEY` takes their seat, even from a
   connection that's still open. A seat that's empty when the game ends is given up. Otherwise it
   keeps its key for the table's later games.
-- A game that everyone has left is paused and kept for 5 minutes. When someone comes back, the
+- A game that every person has left is paused and kept for 5 minutes. When someone comes back, the
   step's time starts again, or the step ends at once if they have already moved. If a new table is
   needed when there are 10,000, the game that has been deserted longest is dropped.
+- A computer player moves as a step begins, and that move stands through any pause. A table is
+  cleared, with its computer players, when its last person leaves between games, or its game is
+  dropped.
 - Once every marble has stopped, the rest of the track is shown at once. The next round begins
   after four times the reveal time.
-- A table takes 20 joins in a burst, and then one a second. Each seat has that limit on rejoining.
+- A table takes 20 joins in a burst, and then one a second. A `bot` counts as a join, and a
+  `dismiss` doesn't. Each seat has that limit on rejoining.
 - The server takes up to 5,000 connections, if the system lets it open enough files. When it's full,
   a newcomer is turned away, or takes the place of a connection that has never sent a line.
+  Computer players use no connections.
 - It ends a connection that's silent for 30 minutes, sends a line of more than 256 bytes, falls more
   than 64 KB behind in reading, or holds up a write for a minute.
 - During a game, a player may be silent for longer, by the time for two moves and a whole reveal.
