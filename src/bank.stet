@@ -21,10 +21,10 @@ pub fn Stops.of_marble(self, marble: Marble) -> Size {
   }
 }
 
-// What a bet is paid if the pot can afford it.
-fn prize(bet: Bet, stops: Stops) -> Int {
-  miss = (bet.place - stops.of_marble(bet.marble)).abs()
-  if miss == 0 { exact_odds * bet.stake } else if miss == 1 { bet.stake } else { 0 }
+// What a stake on `place` is paid if its marble stops at `stop`, and the pot can afford it.
+pub fn prize(stake: Stake, place: Size, stop: Size) -> Int {
+  miss = (place - stop).abs()
+  if miss == 0 { exact_odds * stake } else if miss == 1 { stake } else { 0 }
 }
 
 spec fn owed(bet: Bet, stops: Stops) -> Int {
@@ -123,7 +123,7 @@ fn payouts_for(bets: [Bet], stops: Stops, pot: Int) -> List<Payout> {
     result[at].bet == bets[at] and is_fair(result[at], bets, stops, pot)
   }
 
-  prizes = bets.map(bet => prize(bet, stops))
+  prizes = bets.map(bet => prize(bet.stake, bet.place, stops.of_marble(bet.marble)))
   shares = share_out(prizes, pot)
   List.filled_by(bets.size, at => Payout { bet: bets[at], due: prizes[at], paid: shares[at] })
 }
