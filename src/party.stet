@@ -46,7 +46,23 @@ pub type Refusal =
   | too_soon
 
 // `client` is none if the player has left during a game. Whoever knows `key` can take the seat.
-data Seat { name: Name, key: Text, client: ClientId?, rejoins: Bucket }
+data Person { key: Text, client: ClientId?, rejoins: Bucket }
+
+type Occupant = person(Person) | computer
+
+data Seat { name: Name, occupant: Occupant }
+
+fn Seat.client(self) -> ClientId? {
+  if @occupant is :person(person) { person.client } else { none }
+}
+
+fn Seat.key(self) -> Str? {
+  if @occupant is :person(person) { person.key } else { none }
+}
+
+fn Seat.person(self) -> edit Person {
+  if edit @occupant is :person(person) { person } else { panic("a computer player has that seat") }
+}
 
 // At `deadline`, the game moves on by itself, or ends if nobody is there.
 data Contest { game: Game, deadline: MonotonicTime }
@@ -84,7 +100,7 @@ pub fn Party.is_finished(self) -> Bool { @seats.is_empty() }
 fn Party.is_deserted(self) -> Bool {
   claim result == not has_anyone(self)
 
-  @seats.all(seat => seat.client is none)
+  @seats.all(seat => seat.client() is none)
 }
 
 // When a deserted game will be given up. It's none if anyone is there.
@@ -102,14 +118,14 @@ pub fn Party.expected_silence(self) -> Duration {
 fn Party.names(self) -> List<Text> { @seats.map(seat => Text(seat.name)) }
 
 fn Party.seat_of(self, client: ClientId) -> Size {
-  claim result < @seats.size and @seats[result].client == client
+  claim result < @seats.size and @seats[result].client() == client
 
-  @seats.find_where(seat => seat.client == client) else panic("the client isn't at this table")
+  @seats.find_where(seat => seat.client() == client) else panic("the client isn't at this table")
 }
 
 fn Party.tell_each(self, edit mail: List<Notice>, text_for: fn(Size) -> Text) {
   for at, seat in @seats {
-    if seat.client is some(client) { mail.push(Notice { to: client, text: text_for(at) }) }
+    if seat.client() is some(client) { mail.push(Notice { to: client, text: text_for(at) }) }
   }
 }
 
@@ -130,9 +146,9 @@ pub fn Party.join(edit self, edit mail: List<Notice>, client: ClientId, name: Na
   claim if succeeds {
     @seats.size == (old @seats).size + 1
       and identical(@seats[..@seats.size - 1], old @seats)
-      and @seats[@seats.size - 1].client == client
+      and @seats[@seats.size - 1].client() == client
       and any Random.bytes(count) returned drawn {
-        count == 16 and @seats[@seats.size - 1].key == codec.hex(drawn)
+        count == 16 and @seats[@seats.size - 1].key() == codec.hex(drawn)
       }
   }
 
@@ -141,7 +157,8 @@ pub fn Party.join(edit self, edit mail: List<Notice>, client: ClientId, name: Na
   if @seats.any(seat => seat.name == name) { fail Refusal.name_taken }
   count_arrival(edit @joins)
 
-  @seats.push(Seat { name, key: codec.hex(Random.bytes(16)), client, rejoins: no_arrivals() })
+  person = Person { key: codec.hex(Random.bytes(16)), client, rejoins: no_arrivals() }
+  @seats.push(Seat { name, occupant: :person(person) })
   @tell_all(edit mail, "{name} sits down. {@roll_call()}")
 }
 
@@ -155,7 +172,7 @@ pub fn Party.leave(edit self, edit mail: List<Notice>, client: ClientId) {
     return @tell_all(edit mail, "{seat.name} leaves. {@roll_call()}")
   }
 
-  @seats[at].client = none
+  @seats[at].person().client = none
   @tell_all(edit mail, "{@seats[at].name} has gone, and the game carries on.\n")
   if @is_deserted() { @set_deadline(time_to_come_back) } else { @advance_if_all_moved(edit mail) }
 }
@@ -164,16 +181,17 @@ pub fn Party.leave(edit self, edit mail: List<Notice>, client: ClientId) {
 // notice, and its player shouldn't have to wait for that.
 pub fn Party.rejoin(edit self, edit mail: List<Notice>, client: ClientId, key: Str) -> ClientId? {
   // It takes a seat's whole key to get that seat, and no other changes hands.
-  claim if not (old @seats).any(seat => seat.key == key) { fails :wrong_key }
+  claim if not (old @seats).any(seat => seat.key() == key) { fails :wrong_key }
   claim if succeeds { is_taken_by_key(old self, self, client, key) }
   claim if succeeds { not is_held_up(self) }
   claim waits_for_others(old self, self, client)
 
-  at = @seats.find_where(seat => sha256.constant_time_eq(seat.key, key)) else fail Refusal.wrong_key
-  count_arrival(edit @seats[at].rejoins)
+  at = @seats.find_where(seat => seat.key() is some(own) and sha256.constant_time_eq(own, key))
+    else fail Refusal.wrong_key
+  count_arrival(edit @seats[at].person().rejoins)
 
   if @is_deserted() { @set_deadline(@pace.time_for(@game().phase)) }
-  displaced = replace(edit @seats[at].client, client)
+  displaced = replace(edit @seats[at].person().client, client)
   @tell_all(edit mail, "{@seats[at].name} is back.\n")
   @look(edit mail, client)
 
@@ -200,7 +218,7 @@ pub fn Party.look(self, edit mail: List<Notice>, client: ClientId) {
     and mail[mail.size - 1].to == client
   claim if @contest is some(contest) {
     any at, seat in @seats {
-      seat.client == client
+      seat.client() == client
         and mail[mail.size - 1].text
           == story.overview(contest.game.view(at), @names(), @awaited_names())
     }
@@ -240,7 +258,10 @@ pub fn Party.start(edit self, edit mail: List<Notice>, client: ClientId) {
   starter = @seats[@seat_of(client)].name
   @tell_all(edit mail, "{starter} starts the game. You have {@pace.move_time} for each move.\n")
   @tell_all(edit mail, story.last_pot_rule)
-  @tell_each(edit mail, at => "If you're cut off, type: rejoin {@table_name} {@seats[at].key}\n")
+  @tell_each(
+    edit mail,
+    at => "If you're cut off, type: rejoin {@table_name} {@seats[at].person().key}\n",
+  )
   @begin_step(edit mail, Game(size, List.filled_by(size, _ => shuffled_deck())))
 }
 
@@ -262,7 +283,7 @@ pub fn Party.play(edit self, edit mail: List<Notice>, client: ClientId, move: Mo
 
   // The move is made as it was given, and for the seat that the client is in.
   claim before Game.play(_, seat, made) {
-    (old @seats).get(seat)?.client == client and made == move
+    (old @seats).get(seat)?.client() == client and made == move
   }
 
   claim if succeeds { not is_held_up(self) }
@@ -287,7 +308,7 @@ fn Party.awaited_names(self) -> List<Text> {
 
   var names = List<Text>()
   for at, seat in @seats {
-    if seat.client is not none and @game().awaits(at) { names.push(seat.name) }
+    if seat.client() is not none and @game().awaits(at) { names.push(seat.name) }
   }
 
   names
@@ -354,7 +375,7 @@ fn Party.end_step(self, edit mail: List<Notice>, edit next: Game) {
   // Nobody is sent anything unless someone who is there has yet to move.
   claim (old mail).is_prefix_of(mail)
   claim mail == old mail
-    or any at, seat in @seats { seat.client is not none and (old next).awaits(at) }
+    or any at, seat in @seats { seat.client() is not none and (old next).awaits(at) }
 
   // Each seat has a draw of its own, among all the pieces that it has on offer.
   claim before Game.advance(ended, draws) {
@@ -366,7 +387,7 @@ fn Party.end_step(self, edit mail: List<Notice>, edit next: Game) {
 
   draws = List.filled_by(next.size, seat => Random.below(next.pieces_on_offer(seat)))
   for at, seat in @seats {
-    if seat.client is some(client) and next.pieces_on_offer(at) > 0 {
+    if seat.client() is some(client) and next.pieces_on_offer(at) > 0 {
       mail.push(Notice { to: client, text: story.chosen_for(next.view(at), draws[at]) })
     }
   }
@@ -410,6 +431,6 @@ pub fn Party.call_off(edit self, edit mail: List<Notice>) {
 
 fn Party.end_game(edit self, edit mail: List<Notice>) {
   @contest = none
-  @seats.retain(seat => seat.client is not none)
+  @seats.retain(seat => seat.client() is not none)
   @tell_all(edit mail, @roll_call())
 }

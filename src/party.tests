@@ -45,16 +45,16 @@ test "each player is told their own key, and no other" {
   var party = party_of(size), mail = List<Notice>()
   party.start(edit mail, ClientId(0))
   for seat in party.seats {
-    expect mail.filter(notice => notice.text.contains(seat.key)).map(notice => notice.to)
-      == [seat.client else panic("nobody has left")]
+    expect mail.filter(notice => notice.text.contains(seat.person().key)).map(notice => notice.to)
+      == [seat.client() else panic("nobody has left")]
   }
 }
 
 test "a key that's nearly right, or is from another table with the same names, takes no seat" {
   var party = party_of(3), mail = List<Notice>()
   party.start(edit mail, ClientId(0))
-  key = party.seats[1].key
-  guess = each("", key[..31], key[1..], "{key}0", "bob", party_of(3).seats[1].key)
+  key = party.seats[1].person().key
+  guess = each("", key[..31], key[1..], "{key}0", "bob", party_of(3).seats[1].person().key)
   expect party.rejoin(edit mail, ClientId(9), guess) fails :wrong_key
   expect party.rejoin(edit mail, ClientId(9), key) == ClientId(1)
 }
@@ -87,7 +87,7 @@ test "whenever a player is told who the game is waiting for, it's waiting for ju
   mail.clear()
   party.make_any_move(edit mail, 0)
   party.look(edit mail, ClientId(0))
-  _ = party.rejoin(edit mail, ClientId(9), party.seats[0].key)
+  _ = party.rejoin(edit mail, ClientId(9), party.seats[0].person().key)
   lists = mail.filter_map(notice => notice.text.cut_text("Waiting for ").1.map(rest => Text(rest)))
   expect lists.size == 3
 
@@ -95,7 +95,7 @@ test "whenever a player is told who the game is waiting for, it's waiting for ju
     var rest = copy party
     for name in list.trim_suffix(".\n").split_text(", ") {
       seat = rest.names().find(name) else panic("nobody has that name")
-      expect rest.seats[seat].client is not none and rest.game().view(seat).hand.is_empty()
+      expect rest.seats[seat].client() is not none and rest.game().view(seat).hand.is_empty()
       rest.make_any_move(edit mail, seat)
     }
 

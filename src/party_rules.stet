@@ -2,7 +2,7 @@
 part of party
 
 spec fn has_anyone(party: Party) -> Bool {
-  any seat in party.seats { seat.client is not none }
+  any seat in party.seats { seat.client() is not none }
 }
 
 // The game that was under way has ended, or has got to a later step.
@@ -23,12 +23,12 @@ spec fn keeps_deadline(was: Party, now: Party) -> Bool {
 // Someone who is there has a move to make.
 spec fn awaits_anyone(party: Party) -> Bool {
   party.contest is some(contest)
-    and any at, seat in party.seats { seat.client is not none and contest.game.awaits(at) }
+    and any at, seat in party.seats { seat.client() is not none and contest.game.awaits(at) }
 }
 
 spec fn is_waited_for(party: Party, name: Str) -> Bool {
   party.contest is some(contest) and any at, seat in party.seats {
-    seat.name == name and seat.client is not none and contest.game.awaits(at)
+    seat.name == name and seat.client() is not none and contest.game.awaits(at)
   }
 }
 
@@ -42,7 +42,7 @@ spec fn is_held_up(party: Party) -> Bool { has_anyone(party) and has_all_moves(p
 // Everyone who is there has moved, except perhaps `client`.
 spec fn has_others_moves(party: Party, client: ClientId) -> Bool {
   party.contest is some(contest) and contest.game.takes_moves() and every at, seat in party.seats {
-    seat.client is none or seat.client == client or not contest.game.awaits(at)
+    seat.client() is none or seat.client() == client or not contest.game.awaits(at)
   }
 }
 
@@ -54,17 +54,19 @@ spec fn waits_for_others(was: Party, now: Party, client: ClientId) -> Bool {
 spec fn keeps_seats(was: Party, now: Party) -> Bool {
   if was.contest is not none and now.contest is not none {
     now.seats.size == was.seats.size and every at, seat in now.seats {
-      seat.key == was.seats[at].key and (seat.client is none or seat.client == was.seats[at].client)
+      seat.key() == was.seats[at].key()
+        and (seat.client() is none or seat.client() == was.seats[at].client())
     }
   }
 }
 
 spec fn is_taken_by_key(was: Party, now: Party, client: ClientId, key: Str) -> Bool {
   now.seats.size == was.seats.size
-    and (any seat in now.seats { seat.key == key and seat.client == client })
+    and (any seat in now.seats { seat.key() == key and seat.client() == client })
     and every at, seat in now.seats {
-      seat.key == was.seats[at].key
-        and (seat.client == was.seats[at].client or (seat.key == key and seat.client == client))
+      seat.key() == was.seats[at].key()
+        and (seat.client() == was.seats[at].client()
+          or (seat.key() == key and seat.client() == client))
     }
 }
 
@@ -72,7 +74,7 @@ spec fn is_taken_by_key(was: Party, now: Party, client: ClientId, key: Str) -> B
 spec fn is_news(party: Party, notices: [Notice]) -> Bool {
   party.contest is some(contest) and every notice in notices {
     any at, seat in party.seats {
-      seat.client == notice.to and notice.text == story.news(contest.game.view(at), party.names())
+      seat.client() == notice.to and notice.text == story.news(contest.game.view(at), party.names())
     }
   }
 }
