@@ -14,6 +14,7 @@ pub type Command =
   | quit
   | join(table_name: Name, name: Name)
   | rejoin(table_name: Name, key: Text)
+  | bot(Name)
   | leave
   | look
   | start
@@ -23,6 +24,7 @@ pub type Mistake =
   | unknown_command
   | bad_join
   | bad_rejoin
+  | bad_bot
   | bad_name
   | bad_piece
   | bad_bet
@@ -34,6 +36,7 @@ pub fn Mistake.explain(self) -> Text {
     :unknown_command => "that isn't a command. Type help to list them."
     :bad_join => "to sit down, type join TABLE NAME."
     :bad_rejoin => "to take your seat again, type rejoin TABLE KEY."
+    :bad_bot => "to seat a computer player, type bot NAME."
     :bad_name => "a name has 1 to 16 letters (a to z), digits or hyphens."
     :bad_piece => "name one piece, by the first word on its line."
     :bad_bet => "a bet looks like bet cork 4 10, or bet steel mug 2."
@@ -45,6 +48,7 @@ pub fn Mistake.explain(self) -> Text {
 pub const help = """
   Commands:
     join TABLE NAME        sit at a table, which is set up if it's new
+    bot NAME               seat a computer player at your table
     start                  begin a game, with 3 to 6 players
     pick PIECE             draft a piece from the pack
     place PIECE            lay a piece from your hand face down
@@ -70,6 +74,8 @@ pub fn parse(line: [u8]) -> Command? fails Mistake {
     ["join", ..] => fail Mistake.bad_join
     ["rejoin", table_name, key] => :rejoin(parse_name(table_name), key)
     ["rejoin", ..] => fail Mistake.bad_rejoin
+    ["bot", name] => :bot(parse_name(name))
+    ["bot", ..] => fail Mistake.bad_bot
     ["leave"] => :leave
     ["look"] => :look
     ["start"] => :start

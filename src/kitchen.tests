@@ -55,6 +55,7 @@ type Who = Int where 0 <= it < 4
 
 type Step =
   | join(Who)
+  | bot(Who, Who)
   | leave(Who)
   | redial(Who)
   | rejoin(Who, Who)
@@ -78,6 +79,13 @@ test "whatever clients do, each sits where the kitchen thinks, and nothing is le
     {
       match step {
         :join(who) => draft.join(edit tx, clients[who], "oak", "p{who}")
+        :bot(who, number) => {
+          draft.at_own_table(
+            edit tx,
+            clients[who],
+            (party, mail) => party.seat_computer(edit mail, clients[who], "r{number}"),
+          )
+        }
         :leave(who) => draft.leave(edit tx, clients[who])
         :redial(who) => {
           draft.disconnect(edit tx, clients[who])

@@ -59,6 +59,8 @@ test "a shutdown says goodbye, and doesn't wait for an idle player" with scenari
   })
 }
 
+const too_few = "A game needs 3 players. Type bot NAME to add a computer player.\n"
+
 // Each player's connection has their name.
 fn sit(names: [Str], table_name: Str = "oak") {
   for name in names {
@@ -73,14 +75,14 @@ test "players at a table see each other come and go, and other tables don't" wit
     sit(["ann", "bob", "cleo"])
     sit(["dan"], "elm")
     expect send("bob", "leave\n") == "You leave the table.\n"
-    expect receive("ann") == "bob leaves. At the table: ann, cleo. A game needs 3 players.\n"
+    expect receive("ann") == "bob leaves. At the table: ann, cleo. {too_few}"
     close("cleo")
-    expect receive("ann") == "cleo leaves. At the table: ann. A game needs 3 players.\n"
-    expect send("dan", "look\n") == "At the table: dan. A game needs 3 players.\n"
+    expect receive("ann") == "cleo leaves. At the table: ann. {too_few}"
+    expect send("dan", "look\n") == "At the table: dan. {too_few}"
 
     reply = write_bytes("ann", "quit\nlook\n", 1s)
     expect reply.bytes() == "Goodbye.\n" and reply.is_closed()
-    expect send("bob", "join oak ann\n").ends_with("At the table: ann. A game needs 3 players.\n")
+    expect send("bob", "join oak ann\n").ends_with("At the table: ann. {too_few}")
   })
 }
 
@@ -241,7 +243,7 @@ test "nobody waits for a player who has gone, and none of their chips are bet" w
 
     rest = play_to_end(trio[..2])
     expect rest.count("Chips: ") + rest.count("Final chips: ") == rest.count("cleo 60.")
-    expect rest.ends_with("At the table: ann, bob. A game needs 3 players.\n")
+    expect rest.ends_with("At the table: ann, bob. {too_few}")
   })
 }
 
@@ -512,5 +514,131 @@ test "nothing that a player is told gives away another's move" with scenarios {
     }
 
     expect send("ann", "look\n").contains("bob bets 3 on steel to stop at the mug.")
+  })
+}
+
+fn seat_computers(names: [Str]) {
+  for name in names {
+    expect send("ann", "bot {name}\n").contains("{name} (computer).")
+  }
+}
+
+test "one person plays a whole game with two computer players, who stay for the next"
+    with scenarios {
+  with_server(() => {
+    roll_call = "At the table: ann, robo (computer), tin (computer). Anyone may type start.\n"
+    expect send("ann", "join oak ann\n").ends_with("At the table: ann. {too_few}")
+    seat_computers(["robo"])
+    expect send("ann", "bot Tin\n") == "ann seats the computer player tin. {roll_call}"
+
+    var told = send("ann", "start\n")
+    expect told.count("rejoin oak ") == 1
+    for _ in 0..12 { told += send("ann", answer(told)) }
+    expect told.ends_with("The marbles leave the chute at speed 10...\n")
+    expect 1500ms <= time_until("Piece 1, ") <= 2500ms
+
+    told += play_to_end(["ann"])
+    expect not told.contains("Waiting for") and told.contains("=== Round 3 of 3 ===")
+    final_chips = (told.cut_text("Final chips: ").1 else panic("no final chips")).cut('.').0
+    expect final_chips.replace(",", "").words().filter_map(word => word.to_int()).sum() == 180
+    expect told.ends_with(roll_call)
+    expect send("ann", "start\n").contains("Chips: ann 60, robo 60, tin 60.")
+  })
+}
+
+test "a computer player is refused a seat for the reasons that a person is" with scenarios {
+  with_server(() => {
+    expect send("ann", "bot robo\n").ends_with("you aren't at a table. Type join TABLE NAME.\n")
+    sit(["ann", "bob"])
+    seat_computers(["robo"])
+    roll_call = "At the table: ann, bob, robo (computer). Anyone may type start.\n"
+    expect receive("bob") == "ann seats the computer player robo. {roll_call}"
+
+    for name in ["bob", "ROBO"] {
+      expect send("ann", "bot {name}\n") == "Sorry: someone at that table has that name.\n"
+    }
+
+    expect send("ann", "bot seventeen-letters\n").starts_with("Sorry: a name has 1 to 16 letters")
+    expect send("ann", "bot\n") == "Sorry: to seat a computer player, type bot NAME.\n"
+    expect send("bob", "look\n") == roll_call
+
+    if each("full", "playing") == "full" {
+      seat_computers(["r4", "r5", "r6"])
+      expect send("ann", "bot tin\n") == "Sorry: that table is full.\n"
+    } else {
+      expect send("ann", "start\nbot tin\n")
+        .ends_with("Sorry: a game is under way at that table.\n")
+    }
+  })
+}
+
+test "a computer player is never waited for, and its bet is shown with the others" with scenarios {
+  with_server(() => {
+    sit(["ann", "bob"])
+    seat_computers(["robo"])
+    expect send("ann", answer(send("ann", "start\n"))).ends_with("Waiting for bob.\n")
+    expect send("ann", "look\n").ends_with("Waiting for bob.\n")
+    wait(88s)
+    expect receive("ann") == ""
+    wait(2s)
+    expect receive("ann").starts_with("Time's up for bob.\n")
+
+    for _ in 0..8 {
+      for name in ["ann", "bob"] { _ = send(name, answer(send(name, "look\n"))) }
+    }
+
+    _ = receive("ann")
+    sealed = send("ann", "bet cork mug 3\nlook\n")
+    expect sealed.contains("Chips: ann 60, bob 60, robo 60.") and not sealed.contains("robo bets")
+    expect sealed.count("  robo  ?\n") == 4
+
+    _ = send("bob", "bet cork 4 2\n")
+    shown = receive("ann")
+    expect ["ann", "bob", "robo"].all(name => shown.count("\n{name} bets ") == 1)
+    expect not send("ann", "look\n").contains("robo 60")
+  })
+}
+
+// Plays with robo and tin, and hangs up before betting on glass. Returns the line for rejoining.
+fn desert_computers() -> Text {
+  sit(["ann"])
+  seat_computers(["robo", "tin"])
+  var told = send("ann", "start\n")
+  for _ in 0..10 { told += send("ann", answer(told)) }
+  expect told.ends_with("or pass glass\n")
+  close("ann")
+  rejoin_line(told)
+}
+
+test "computer players wait for the last person to come back, and get no second move"
+    with scenarios {
+  with_server(() => {
+    rejoin = desert_computers()
+    wait(4m)
+    expect send("ann", rejoin).ends_with("or pass glass\n")
+    wait(89s)
+    expect receive("ann") == ""
+
+    expect send("ann", "bet glass 4 1\n").ends_with("or pass steel\n")
+    screen = send("ann", "look\n")
+    for name in ["robo", "tin"] {
+      bets = screen.lines().filter(line => line.starts_with("{name} bets "))
+      expect bets.size == 2 and bets[0].contains(" on cork ") and bets[1].contains(" on glass ")
+    }
+  })
+}
+
+test "computer players don't keep a table going" with scenarios {
+  with_server(() => {
+    if each("during a game", "between games") == "during a game" {
+      _ = desert_computers()
+      wait(301s)
+    } else {
+      sit(["ann"])
+      seat_computers(["robo", "tin"])
+      _ = send("ann", each("leave\n", "quit\n"))
+    }
+
+    expect send("bob", "join oak bob\n").ends_with("At the table: bob. {too_few}")
   })
 }

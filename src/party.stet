@@ -1,9 +1,10 @@
-// The people at one table, and the pace of their game. Its methods add what each of them should be
+// The players at one table, and the pace of their game. Its methods add what each of them should be
 // told to `mail`.
 import codec
 import rate_limit { Bucket, BucketLimit }
 import sha256
 import ./command { Name }
+import ./computer
 import ./game { Game, Move, Phase, PlayerCount }
 import ./pieces { Piece }
 import ./story
@@ -13,8 +14,8 @@ part party_rules
 const time_to_come_back = 5m
 
 // Everyone is told of each arrival, so a flood of them could fill the others' outboxes and cut them
-// off. A table has this limit on joining. Each seat has its own on rejoining, so that nobody can
-// use up another player's.
+// off. A table has this limit on joining, which counts computer players too. Each seat has its own
+// on rejoining, so that nobody can use up another player's.
 const arrival_limit = BucketLimit { n: 1, per: 1s, burst: 20 }
 
 pub type ClientId = distinct Int
@@ -51,6 +52,12 @@ data Person { key: Text, client: ClientId?, rejoins: Bucket }
 type Occupant = person(Person) | computer
 
 data Seat { name: Name, occupant: Occupant }
+
+fn Seat.is_computer(self) -> Bool { @occupant is :computer }
+
+fn Seat.label(self) -> Text {
+  if @is_computer() { "{@name} (computer)" } else { @name }
+}
 
 fn Seat.client(self) -> ClientId? {
   if @occupant is :person(person) { person.client } else { none }
@@ -95,7 +102,8 @@ fn count_arrival(edit arrivals: Bucket) {
   if arrivals.try_take(arrival_limit, Clock.monotonic()) is :wait(_) { fail Refusal.too_soon }
 }
 
-pub fn Party.is_finished(self) -> Bool { @seats.is_empty() }
+// Computer players don't keep a table going.
+pub fn Party.is_finished(self) -> Bool { @contest is none and @is_deserted() }
 
 fn Party.is_deserted(self) -> Bool {
   claim result == not has_anyone(self)
@@ -133,12 +141,12 @@ fn Party.tell_all(self, edit mail: List<Notice>, text: Str) { @tell_each(edit ma
 
 fn Party.roll_call(self) -> Text {
   advice = if @seats.size < game.min_players {
-    "A game needs {game.min_players} players."
+    "A game needs {game.min_players} players. Type bot NAME to add a computer player."
   } else {
     "Anyone may type start."
   }
 
-  "At the table: {@names().join(", ")}. {advice}\n"
+  "At the table: {@seats.map(seat => seat.label()).join(", ")}. {advice}\n"
 }
 
 pub fn Party.join(edit self, edit mail: List<Notice>, client: ClientId, name: Name) {
@@ -152,14 +160,25 @@ pub fn Party.join(edit self, edit mail: List<Notice>, client: ClientId, name: Na
       }
   }
 
+  @admit(name)
+  person = Person { key: codec.hex(Random.bytes(16)), client, rejoins: no_arrivals() }
+  @seats.push(Seat { name, occupant: :person(person) })
+  @tell_all(edit mail, "{name} sits down. {@roll_call()}")
+}
+
+pub fn Party.seat_computer(edit self, edit mail: List<Notice>, client: ClientId, name: Name) {
+  host = @seats[@seat_of(client)].name
+  @admit(name)
+  @seats.push(Seat { name, occupant: :computer })
+  @tell_all(edit mail, "{host} seats the computer player {name}. {@roll_call()}")
+}
+
+// Counts a newcomer's arrival, or fails if they can't sit down.
+fn Party.admit(edit self, name: Name) {
   if @contest is not none { fail Refusal.game_under_way }
   if @seats.size == game.max_players { fail Refusal.table_full }
   if @seats.any(seat => seat.name == name) { fail Refusal.name_taken }
   count_arrival(edit @joins)
-
-  person = Person { key: codec.hex(Random.bytes(16)), client, rejoins: no_arrivals() }
-  @seats.push(Seat { name, occupant: :person(person) })
-  @tell_all(edit mail, "{name} sits down. {@roll_call()}")
 }
 
 pub fn Party.leave(edit self, edit mail: List<Notice>, client: ClientId) {
@@ -417,11 +436,24 @@ fn Party.begin_step(edit self, edit mail: List<Notice>, take next: Game) {
       }
   }
 
+  @move_computers(edit next)
   @tell_news(edit mail, next)
   if next.is_over() { return @end_game(edit mail) }
 
   deadline = Clock.monotonic() + @pace.time_for(next.phase)
   @contest = Contest { game: next, deadline }
+}
+
+// Computer players only move here, as a step begins. So nobody waits for one, and nothing that
+// happens later in the step can give it another move.
+fn Party.move_computers(self, edit next: Game) {
+  if not next.takes_moves() { return }
+  for at, seat in @seats {
+    if not seat.is_computer() { continue }
+    view = next.view(at)
+    move = computer.choose(view, Random.below(computer.draw_range(view)))
+    next.play(at, move) catch _ { panic("a computer player's move was refused") }
+  }
 }
 
 pub fn Party.call_off(edit self, edit mail: List<Notice>) {
@@ -431,6 +463,6 @@ pub fn Party.call_off(edit self, edit mail: List<Notice>) {
 
 fn Party.end_game(edit self, edit mail: List<Notice>) {
   @contest = none
-  @seats.retain(seat => seat.client() is not none)
+  @seats.retain(seat => seat.is_computer() or seat.client() is not none)
   @tell_all(edit mail, @roll_call())
 }
