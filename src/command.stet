@@ -15,6 +15,7 @@ pub type Command =
   | join(table_name: Name, name: Name)
   | rejoin(table_name: Name, key: Text)
   | bot(Name)
+  | dismiss(Name)
   | leave
   | look
   | start
@@ -25,6 +26,7 @@ pub type Mistake =
   | bad_join
   | bad_rejoin
   | bad_bot
+  | bad_dismiss
   | bad_name
   | bad_piece
   | bad_bet
@@ -37,6 +39,7 @@ pub fn Mistake.explain(self) -> Text {
     :bad_join => "to sit down, type join TABLE NAME."
     :bad_rejoin => "to take your seat again, type rejoin TABLE KEY."
     :bad_bot => "to seat a computer player, type bot NAME."
+    :bad_dismiss => "to remove a computer player, type dismiss NAME."
     :bad_name => "a name has 1 to 16 letters (a to z), digits or hyphens."
     :bad_piece => "name one piece, by the first word on its line."
     :bad_bet => "a bet looks like bet cork 4 10, or bet steel mug 2."
@@ -49,6 +52,7 @@ pub const help = """
   Commands:
     join TABLE NAME        sit at a table, which is set up if it's new
     bot NAME               seat a computer player at your table
+    dismiss NAME           remove a computer player
     start                  begin a game, with 3 to 6 players
     pick PIECE             draft a piece from the pack
     place PIECE            lay a piece from your hand face down
@@ -76,6 +80,8 @@ pub fn parse(line: [u8]) -> Command? fails Mistake {
     ["rejoin", ..] => fail Mistake.bad_rejoin
     ["bot", name] => :bot(parse_name(name))
     ["bot", ..] => fail Mistake.bad_bot
+    ["dismiss", name] => :dismiss(parse_name(name))
+    ["dismiss", ..] => fail Mistake.bad_dismiss
     ["leave"] => :leave
     ["look"] => :look
     ["start"] => :start

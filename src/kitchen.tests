@@ -56,6 +56,7 @@ type Who = Int where 0 <= it < 4
 type Step =
   | join(Who)
   | bot(Who, Who)
+  | dismiss(Who, Who)
   | leave(Who)
   | redial(Who)
   | rejoin(Who, Who)
@@ -84,6 +85,13 @@ test "whatever clients do, each sits where the kitchen thinks, and nothing is le
             edit tx,
             clients[who],
             (party, mail) => party.seat_computer(edit mail, clients[who], "r{number}"),
+          )
+        }
+        :dismiss(who, number) => {
+          draft.at_own_table(
+            edit tx,
+            clients[who],
+            (party, mail) => party.dismiss(edit mail, clients[who], "r{number}"),
           )
         }
         :leave(who) => draft.leave(edit tx, clients[who])

@@ -642,3 +642,34 @@ test "computer players don't keep a table going" with scenarios {
     expect send("bob", "join oak bob\n").ends_with("At the table: bob. {too_few}")
   })
 }
+
+test "anyone at a table can dismiss a computer player between games, and nobody else"
+    with scenarios {
+  with_server(() => {
+    sit(["ann", "bob"])
+    seat_computers(["robo"])
+    expect send("dan", "dismiss robo\n").ends_with("you aren't at a table. Type join TABLE NAME.\n")
+    expect send("ann", "dismiss bob\n") == "Sorry: only a computer player can be dismissed.\n"
+    expect send("ann", "dismiss zed\n") == "Sorry: nobody at this table has that name.\n"
+    expect send("ann", "dismiss a b\n")
+      == "Sorry: to remove a computer player, type dismiss NAME.\n"
+    expect send("ann", "look\n").starts_with("At the table: ann, bob, robo (computer).")
+
+    news = "bob dismisses the computer player robo. At the table: ann, bob. {too_few}"
+    expect send("bob", "dismiss robo\n").ends_with(news)
+    expect receive("ann") == news
+    expect send("ann", "start\n") == "Sorry: a game needs at least 3 players.\n"
+
+    seat_computers(["robo"])
+    _ = send("ann", "start\n")
+    expect send("ann", "dismiss robo\n") == "Sorry: a game is under way at that table.\n"
+  })
+}
+
+test "seating computer players counts toward the table's limit on joins" with scenarios {
+  with_server(() => {
+    sit(["ann"])
+    expect send("ann", "bot robo\ndismiss robo\n".repeat(30)).count("ann seats ") == 19
+    expect send("bob", "join oak bob\n").contains("too much coming and going")
+  })
+}

@@ -40,6 +40,8 @@ fn Pace.longest_gap(self) -> Duration { @move_time * 2 + @reveal_time * (1 + 12 
 pub type Refusal =
   | table_full
   | name_taken
+  | no_such_name
+  | not_a_computer
   | too_few_players
   | game_under_way
   | no_game
@@ -179,6 +181,16 @@ fn Party.admit(edit self, name: Name) {
   if @seats.size == game.max_players { fail Refusal.table_full }
   if @seats.any(seat => seat.name == name) { fail Refusal.name_taken }
   count_arrival(edit @joins)
+}
+
+pub fn Party.dismiss(edit self, edit mail: List<Notice>, client: ClientId, name: Name) {
+  if @contest is not none { fail Refusal.game_under_way }
+  at = @seats.find_where(seat => seat.name == name) else fail Refusal.no_such_name
+  if not @seats[at].is_computer() { fail Refusal.not_a_computer }
+
+  host = @seats[@seat_of(client)].name
+  @seats.remove(at)
+  @tell_all(edit mail, "{host} dismisses the computer player {name}. {@roll_call()}")
 }
 
 pub fn Party.leave(edit self, edit mail: List<Notice>, client: ClientId) {

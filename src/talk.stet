@@ -82,6 +82,9 @@ fn run(edit state: Kitchen, edit tx: Tx, client: ClientId, order: Command) {
         (party, mail) => party.seat_computer(edit mail, client, name),
       )
     }
+    :dismiss(name) => {
+      state.at_own_table(edit tx, client, (party, mail) => party.dismiss(edit mail, client, name))
+    }
     :leave => state.leave(edit tx, client)
     :look => state.at_own_table(edit tx, client, (party, mail) => party.look(edit mail, client))
     :start => state.at_own_table(edit tx, client, (party, mail) => party.start(edit mail, client))
@@ -99,6 +102,8 @@ table explain_kitchen(refusal: kitchen.Refusal) -> Str {
 table explain_party(refusal: party.Refusal) -> Str {
   :table_full      => "that table is full."
   :name_taken      => "someone at that table has that name."
+  :no_such_name    => "nobody at this table has that name."
+  :not_a_computer  => "only a computer player can be dismissed."
   :too_few_players => "a game needs at least 3 players."
   :game_under_way  => "a game is under way at that table."
   :no_game         => "the game hasn't started."
