@@ -673,3 +673,44 @@ test "seating computer players counts toward the table's limit on joins" with sc
     expect send("bob", "join oak bob\n").contains("too much coming and going")
   })
 }
+
+test "at a full table, the computer player that was seated last gets up for a person"
+    with scenarios {
+  with_server(() => {
+    sit(["ann"])
+    seat_computers(["r1", "r2", "r3"])
+    sit(["bob"])
+    seat_computers(["r4"])
+    front = "At the table: ann, r1 (computer), r2 (computer)"
+    expect send("cleo", "join oak r4\n").ends_with("Sorry: someone at that table has that name.\n")
+    expect send("ann", "look\n").starts_with("{front}, r3 (computer), bob, r4 (computer).")
+
+    news = "The computer player r4 gets up, and cleo sits down. "
+      + "{front}, r3 (computer), bob, cleo. Anyone may type start.\n"
+    expect send("cleo", "join oak cleo\n") == news
+    expect receive("ann") == news
+    expect send("dan", "join oak dan\n")
+      .contains("r3 gets up, and dan sits down. {front}, bob, cleo, dan.")
+  })
+}
+
+test "a join that comes too soon, or during a game, removes no computer player" with scenarios {
+  with_server(() => {
+    sit(["ann"])
+    seat_computers(["r1", "r2", "r3", "r4", "r5"])
+    _ = send("ann", each("dismiss r5\nbot r5\n".repeat(14), "start\n"))
+    expect send("bob", "join oak bob\n").contains("Sorry: ")
+    expect receive("ann") == "" and send("ann", "look\n").contains(", r5 ")
+  })
+}
+
+test "of people who race for two computer players' seats, exactly two get one" with scenarios {
+  with_server(() => {
+    sit(["ann", "bob", "cleo", "dan"])
+    seat_computers(["robo", "tin"])
+    replies = simulate(only: [], () => tasks.map_index(3, i => send("p{i}", "join oak p{i}\n")))
+    expect replies.count(reply => reply.contains("sits down")) == 2
+    expect replies.count(reply => reply.ends_with("Sorry: that table is full.\n")) == 1
+    expect receive("ann").count(" gets up") == 2
+  })
+}

@@ -162,23 +162,39 @@ pub fn Party.join(edit self, edit mail: List<Notice>, client: ClientId, name: Na
       }
   }
 
+  if @contest is not none { fail Refusal.game_under_way }
+  giving_way = @seat_to_give_up()
   @admit(name)
+
+  var news = "{name} sits down."
+  if giving_way is some(at) {
+    news = "The computer player {@seats.remove(at).name} gets up, and {news}"
+  }
+
   person = Person { key: codec.hex(Random.bytes(16)), client, rejoins: no_arrivals() }
   @seats.push(Seat { name, occupant: :person(person) })
-  @tell_all(edit mail, "{name} sits down. {@roll_call()}")
+  @tell_all(edit mail, "{news} {@roll_call()}")
+}
+
+// People come first, so at a full table this is the computer player that was seated last. Seats are
+// in the order that they were taken.
+fn Party.seat_to_give_up(self) -> Size? {
+  if @seats.size < game.max_players { return none }
+  some(@seats.find_last_where(seat => seat.is_computer()) else fail Refusal.table_full)
 }
 
 pub fn Party.seat_computer(edit self, edit mail: List<Notice>, client: ClientId, name: Name) {
-  host = @seats[@seat_of(client)].name
+  if @contest is not none { fail Refusal.game_under_way }
+  if @seats.size == game.max_players { fail Refusal.table_full }
   @admit(name)
+
+  host = @seats[@seat_of(client)].name
   @seats.push(Seat { name, occupant: :computer })
   @tell_all(edit mail, "{host} seats the computer player {name}. {@roll_call()}")
 }
 
-// Counts a newcomer's arrival, or fails if they can't sit down.
+// Counts a newcomer's arrival, or refuses them.
 fn Party.admit(edit self, name: Name) {
-  if @contest is not none { fail Refusal.game_under_way }
-  if @seats.size == game.max_players { fail Refusal.table_full }
   if @seats.any(seat => seat.name == name) { fail Refusal.name_taken }
   count_arrival(edit @joins)
 }
