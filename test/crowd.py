@@ -43,6 +43,14 @@ def deserted_games_shut_nobody_out():
     Client().ask("join oak ann", "ann sits down")
 
 
+def computer_players_shut_nobody_out():
+    player = Client()
+    computers = "".join(f"bot r{number}\n" for number in range(5))
+    for number in range(MAX_TABLES + 100):
+        player.ask(f"join t{number} ann\n{computers}start\nleave", "You leave the table")
+    Client().ask("join oak ann", "ann sits down")
+
+
 def use_every_command(guests, before_each):
     def ask(guest, command, answer):
         before_each()
@@ -59,14 +67,18 @@ def use_every_command(guests, before_each):
     ask(spare, "help", "hang up")
     ask(spare, "pieces", "pancake jump")
     ask(spare, "dance", "Sorry: that isn't a command")
-    for seat, player in enumerate(players):
-        ask(player, f"join oak p{seat}", f"p{seat} sits down")
+    ask(players[0], "join oak p0", "p0 sits down")
+    for number in range(5):
+        ask(players[0], f"bot r{number}", f"r{number} (computer)")
+    ask(players[0], "dismiss r0", "p0 dismisses")
+    ask(players[1], "join oak p1", "p1 sits down")
+    ask(players[2], "join oak p2", "r4 gets up, and p2 sits down")
     rejoin = re.search("rejoin .*", ask(players[0], "start", "Your move"))[0]
 
     ask(spare, "join oak zed", "Sorry: a game is under way")
     ask(spare, rejoin, "p0 is back")
     players[0], spare = spare, players[0]
-    for verb, answer in [("pick", "You take")] * 5 + [("place", "You lay")] * 4:
+    for verb, answer in [("pick", "You take")] * 3 + [("place", "You lay")] * 2:
         for player in players:
             ask(player, "help", "hang up")  # This skips what they've been told so far.
         move_all([f"{verb} {last_on_offer(player)}" for player in players], answer)
@@ -119,4 +131,5 @@ resource.setrlimit(resource.RLIMIT_NOFILE, (2 * MAX_CLIENTS, most_files))
 with_server(every_command_works_in_a_full_kitchen, is_crowd_seated=True)
 with_server(every_command_works_in_a_full_kitchen, is_crowd_seated=False)
 with_server(deserted_games_shut_nobody_out)
+with_server(computer_players_shut_nobody_out)
 with_server(one_connection_too_many_is_turned_away)
