@@ -6,6 +6,8 @@ import ./game { Move, Spot, View }
 import ./physics
 import ./pieces { Marble, Piece }
 
+part computer_rules
+
 // More would hardly improve its bets, and other tables wait while it thinks.
 const tracks_imagined = 60
 
@@ -21,6 +23,23 @@ pub fn draw_range(view: View) -> Int {
 }
 
 pub fn choose(view: View, draw: Int) -> Move uses nothing {
+  claim if view.is_awaited.get(view.seat) == true { game.refusal_for(view, result) is none }
+
+  // Each piece on offer has exactly one draw.
+  claim if view.phase is :drafting {
+    draw_range(view) == view.pack.size and result == :pick(view.pack[draw])
+  }
+
+  claim if view.phase is :building {
+    draw_range(view) == view.hand.size and result == :place(view.hand[draw])
+  }
+
+  // It bets while it has chips, and never on a spot that its own pieces rule out.
+  claim if result is :pass(_) { view.bank.chips[view.seat] == 0 }
+  claim if result is :bet(marble, spot, _) {
+    might_stop_at(view, marble, if spot is :piece(number) { number } else { view.track.size + 1 })
+  }
+
   match view.phase {
     :drafting => :pick(view.pack[draw])
     :building => :place(view.hand[draw])
@@ -41,6 +60,11 @@ fn choose_bet(view: View, marble: Marble, seed: Int) -> Move {
 
 // Where the marble stops on each of the tracks that the player imagines.
 fn imagine_stops(view: View, marble: Marble, seed: Int) -> List<Size> {
+  claim every stop in result { might_stop_at(view, marble, stop) }
+  claim every stop in result {
+    stop > min(1, view.track.size) and stop <= view.track.size + 1
+  }
+
   var rng = random.new(seed)
   unseen = Piece.all.filter(piece => {
     not view.hand.has(piece) and not view.track.any(slot => slot.piece == piece)
@@ -54,8 +78,18 @@ fn imagine_stops(view: View, marble: Marble, seed: Int) -> List<Size> {
 
 // Fills each face-down place with a different one of the `unseen` pieces.
 fn imagine_track(view: View, unseen: [Piece], edit rng: Rng) -> List<Piece> {
-  var left = copy unseen
-  view.track.map(slot => slot.piece else left.swap_remove(rng.below(left.size)))
+  proved require are_unseen(view, unseen)
+  claim result.size == view.track.size and fits_view(view, result)
+
+  var left = copy unseen, track = List<Piece>()
+  for at, slot in view.track {
+    invariant track.size == at and fits_view(view, track)
+    invariant are_unseen(view, left) and every piece in left { not track.has(piece) }
+
+    track.push(slot.piece else left.swap_remove(rng.below(left.size)))
+  }
+
+  track
 }
 
 // What one chip on `place` would be paid in all, if it were bet once for each of these stops.
@@ -66,6 +100,8 @@ fn prizes_for_a_chip(place: Size, stops: [Size]) -> Size {
 // The one of these stops that would be paid most. No other place is tried, since the marble may be
 // unable to stop there.
 fn best_place(stops: [Size]) -> Size {
+  claim stops.has(result)
+
   var places = List<Size>()
   for stop in stops { places.push_unique(stop) }
   places.max_by(place => prizes_for_a_chip(place, stops)) else panic("no track was imagined")

@@ -49,7 +49,7 @@ pub spec fn Game.step(self) -> Int {
 
 // Why a move is refused, if it is. It's worked out from the mover's view alone, so a refusal can't
 // give away anything that the view doesn't.
-spec fn refusal_for(view: View, move: Move) -> Refusal? {
+pub spec fn refusal_for(view: View, move: Move) -> Refusal? {
   if view.phase is :rolling(_) | :settled(_) | :over(_) { return :wrong_phase }
   if view.phase is :betting(open) {
     if move is :bet(marble, _, _) and marble != open { return :wrong_marble(open) }
