@@ -97,6 +97,20 @@ spec fn has_made(move: Move, was: Player, now: Player, seat: Int, track_size: In
   }
 }
 
+// The two games are at the same step, and can differ only in the players' own parts.
+pub spec fn is_same_step(was: Game, now: Game) -> Bool {
+  now.step() == was.step()
+    and now.size == was.size
+    and now.phase == was.phase
+    and now.round == was.round
+    and now.decks == was.decks
+    and identical(now.bank, was.bank)
+}
+
+pub spec fn has_same_player(was: Game, now: Game, seat: Int) -> Bool {
+  now.players.get(seat) == was.players.get(seat)
+}
+
 spec fn has_same_pieces(was: Player, now: Player) -> Bool {
   now.pack == was.pack and now.hand == was.hand and now.laid == was.laid
 }

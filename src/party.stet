@@ -88,6 +88,15 @@ pub type Party {
     contest.game.size == @seats.size and not contest.game.is_over()
   }
 
+  // A computer player has always made its move by the time that anyone could wait for it.
+  claim if @contest is some(contest) { awaits_no_computer(@seats, contest.game) }
+
+  // No game moves on while there's no person at its table. Nor is one played to its end, since
+  // `end_step` requires a person too.
+  claim every method {
+    if not has_anyone(self) { is_paused(old self, self) }
+  }
+
   // During a game, only `rejoin` puts anyone in a seat, and no key changes.
   claim every method except [rejoin] { keeps_seats(old self, self) }
 
@@ -152,15 +161,17 @@ fn Party.roll_call(self) -> Text {
 }
 
 pub fn Party.join(edit self, edit mail: List<Notice>, client: ClientId, name: Name) {
-  // A seat's key is 16 bytes that were drawn for it alone, and nobody else's seat changes.
+  // A seat's key is 16 bytes that were drawn for it alone, and no other person's seat changes.
   claim if succeeds {
-    @seats.size == (old @seats).size + 1
-      and identical(@seats[..@seats.size - 1], old @seats)
+    @seats.size > 0
+      and has_made_room(old @seats, @seats[..@seats.size - 1])
       and @seats[@seats.size - 1].client() == client
       and any Random.bytes(count) returned drawn {
         count == 16 and @seats[@seats.size - 1].key() == codec.hex(drawn)
       }
   }
+
+  claim if fails { identical(@seats, old @seats) }
 
   if @contest is not none { fail Refusal.game_under_way }
   giving_way = @seat_to_give_up()
@@ -200,6 +211,14 @@ fn Party.admit(edit self, name: Name) {
 }
 
 pub fn Party.dismiss(edit self, edit mail: List<Notice>, client: ClientId, name: Name) {
+  claim if succeeds {
+    any at, seat in old @seats {
+      seat.name == name and seat.is_computer() and identical(@seats[..], (old @seats).without(at))
+    }
+  } else {
+    identical(@seats, old @seats)
+  }
+
   if @contest is not none { fail Refusal.game_under_way }
   at = @seats.find_where(seat => seat.name == name) else fail Refusal.no_such_name
   if not @seats[at].is_computer() { fail Refusal.not_a_computer }
@@ -328,9 +347,14 @@ pub fn Party.play(edit self, edit mail: List<Notice>, client: ClientId, move: Mo
       }
   }
 
-  // The move is made as it was given, and for the seat that the client is in.
-  claim before Game.play(_, seat, made) {
-    (old @seats).get(seat)?.client() == client and made == move
+  // The move is made as it was given, and for the seat that the client is in. Any other is a
+  // computer player's own, in the next step.
+  claim before Game.play(played, seat, made) {
+    if (old @seats).get(seat)?.is_computer() == true {
+      last computer.choose(view, _) returned chosen and view == played.view(seat) and made == chosen
+    } else {
+      (old @seats).get(seat)?.client() == client and made == move
+    }
   }
 
   claim if succeeds { not is_held_up(self) }
@@ -362,6 +386,7 @@ fn Party.awaited_names(self) -> List<Text> {
 }
 
 fn Party.advance_if_all_moved(edit self, edit mail: List<Notice>) {
+  proved require has_anyone(self)
   claim not is_held_up(self) and identical(@seats, old @seats)
   claim identical(self, old self) or (has_moved_on(old self, self) and has_all_moves(old self))
   claim (old mail).is_prefix_of(mail)
@@ -393,6 +418,7 @@ pub fn Party.keep_time(edit self, edit mail: List<Notice>) {
 }
 
 fn Party.advance(edit self, edit mail: List<Notice>) {
+  proved require has_anyone(self)
   claim has_moved_on(old self, self) and not is_held_up(self)
   claim (old mail).is_prefix_of(mail)
   claim if has_all_moves(old self) {
@@ -414,7 +440,7 @@ fn Party.advance(edit self, edit mail: List<Notice>) {
 // Chooses a piece for anyone who hasn't, and tells them which if they're there. The draws are made
 // only now, and not from a seed, so that nothing which was sent earlier can foretell them.
 fn Party.end_step(self, edit mail: List<Notice>, edit next: Game) {
-  proved require next.size == @seats.size
+  proved require next.size == @seats.size and has_anyone(self)
   claim next.size == @seats.size and next.step() > (old next).step()
   claim every seat in 0..next.size { next.awaits(seat) == next.takes_moves() }
   claim if (old next).takes_moves() { not next.is_over() and not next.is_last_settlement() }
@@ -448,7 +474,8 @@ fn Party.tell_news(self, edit mail: List<Notice>, next: Game) {
 }
 
 fn Party.begin_step(edit self, edit mail: List<Notice>, take next: Game) {
-  proved require next.size == @seats.size
+  proved require next.size == @seats.size and has_anyone(self)
+  proved require every seat in 0..next.size { next.awaits(seat) == next.takes_moves() }
   claim if next.is_over() { @contest is none } else { identical(@seats, old @seats) }
 
   // Until the game is over, each player is only sent the news in their own view.
@@ -458,7 +485,7 @@ fn Party.begin_step(edit self, edit mail: List<Notice>, take next: Game) {
   // Each step gets the time that's set for it, from when it begins.
   claim if not next.is_over() {
     @contest is some(contest)
-      and identical(contest.game, next)
+      and is_after_computers(@seats, old next, contest.game)
       and any Clock.monotonic() returned now {
         contest.deadline == now + @pace.time_for(next.phase)
       }
@@ -475,6 +502,27 @@ fn Party.begin_step(edit self, edit mail: List<Notice>, take next: Game) {
 // Computer players only move here, as a step begins. So nobody waits for one, and nothing that
 // happens later in the step can give it another move.
 fn Party.move_computers(self, edit next: Game) {
+  proved require next.size == @seats.size
+  proved require every seat in 0..next.size { next.awaits(seat) == next.takes_moves() }
+  claim is_after_computers(@seats, old next, next)
+
+  // Each move is legal, and is chosen from the view of the computer player that makes it.
+  claim before Game.play(played, seat, made) {
+    @seats.get(seat)?.is_computer() == true
+      and game.refusal_for(played.view(seat), made) is none
+      and last computer.choose(view, _) returned chosen
+      and view == played.view(seat)
+      and made == chosen
+  }
+
+  // All else that a move depends on is a draw that's made for it alone.
+  claim before computer.choose(view, draw) {
+    Random.below.calls.size == computer.choose.calls.size + 1
+      and last Random.below(range) returned drawn
+      and range == computer.draw_range(view)
+      and draw == drawn
+  }
+
   if not next.takes_moves() { return }
   for at, seat in @seats {
     if not seat.is_computer() { continue }

@@ -78,3 +78,33 @@ spec fn is_news(party: Party, notices: [Notice]) -> Bool {
     }
   }
 }
+
+spec fn awaits_no_computer(seats: [Seat], now: Game) -> Bool {
+  now.size == seats.size and every at, seat in seats {
+    if seat.is_computer() { not now.awaits(at) }
+  }
+}
+
+// The computer players have moved, and nothing else has happened.
+spec fn is_after_computers(seats: [Seat], was: Game, now: Game) -> Bool {
+  game.is_same_step(was, now)
+    and awaits_no_computer(seats, now)
+    and every at, seat in seats { seat.is_computer() or game.has_same_player(was, now, at) }
+}
+
+// If there's still a game, it's just as it was.
+spec fn is_paused(was: Party, now: Party) -> Bool {
+  if now.contest is some(later) {
+    was.contest is some(earlier) and identical(later.game, earlier.game)
+  }
+}
+
+// Everyone stays, except at a full table, where the last of the computer players goes.
+spec fn has_made_room(was: [Seat], kept: [Seat]) -> Bool {
+  if was.size < game.max_players { return identical(kept, was) }
+  any at, seat in was {
+    seat.is_computer()
+      and (every later in at + 1..was.size { not was[later].is_computer() })
+      and identical(kept, was.without(at))
+  }
+}
