@@ -22,6 +22,17 @@ Each player connects, as with `nc 127.0.0.1 9000`, and sits at the same table:
 When three to six are seated, anyone types `start`. From then on, the server says what to type.
 `look` shows all that you can see, `pieces` lists every piece, and `help` lists the commands.
 
+To play alone, or with one friend, fill the seats with computer players:
+
+    join oak ann
+    bot robo
+    bot tin
+    start
+
+Between games, anyone at the table can seat one, or remove one with `dismiss robo`. They stay for the
+next game, so long as a person does. If someone joins a full table, the computer player that was
+seated last gets up.
+
 ## The game
 
 Everyone begins with 60 chips. There's a round for each player, and the most chips wins. In each
@@ -67,6 +78,21 @@ the speed. Rough things slow a light marble most, and soft things a heavy one. A
 piece if it arrives outside the piece's *entry speed*, or would leave it with no speed. Nothing can
 stop a marble at piece 1, so whoever lays that has no sure bet, and a bet on it is refused.
 
+### How computer players play
+
+A computer player follows the same rules as you, and can win. It moves as each step begins, so you
+never wait for it. It knows only what `look` would show a person in its seat, and shares nothing
+with the others. It picks and lays at random, with each piece on offer equally likely.
+
+It bets on every marble while it has chips. For each bet, it imagines 60 tracks, with its own pieces
+where it laid them and the other places filled at random from the pieces that it didn't draft. It
+rolls the marble down each. Of the spots where the marble stopped, it takes the one that would have
+been paid most over all 60. It stakes 1 chip, plus 6 times what a chip there was paid on average,
+rounded down, and at most 10 or all that it has. It doesn't remember the packs that it passed on,
+or read anything into the others' bets.
+
+Against two players who pick, lay and bet at random, it won 71% of 20,000 simulated games outright.
+
 ## What's proved
 
 **Marbles and chips**
@@ -106,15 +132,28 @@ step and plays its game to the end is only tested.
 
 **Seats and time**
 
-- A move is made for the seat that its sender is in. During a game, a seat only passes to someone
-  who gives its whole key, which is 16 random bytes.
+- A person's move is made for the seat that they're in. During a game, a seat only passes to someone
+  who gives its whole key, which is 16 random bytes. A computer player's seat has no key.
 - A step's deadline only changes as the last player leaves or the first comes back. When the table
   is checked, the step ends if its deadline has passed, and only then.
 - No move, departure or return leaves the game waiting only for players who have gone, or ends a
   step in which someone else who is there has yet to move.
+- No game moves on while there's no person at its table. It can only be dropped or called off.
+
+**Computer players**
+
+- Each has moved by the time that anyone is told of a step that takes moves. The move is legal, and
+  the rules refuse a second.
+- Its move depends only on its own view, which keeps the secrets above, and on a fresh random draw.
+  Each piece on offer is equally likely.
+- It only passes when it has no chips. It only bets on a spot where the marble would stop on some
+  track that has its own pieces where it laid them.
+- At a table, `dismiss` only removes the computer player that it names. A join only removes the last
+  computer player in the list, and only if the table is full. If refused, they remove nobody.
 
 The proofs stop at one table, in src/party.stet. They begin with a move that has been read, and end
-with messages that have been addressed. They don't show that wording a message never panics.
+with messages that have been addressed. They don't show that wording a message, or choosing a
+computer player's move, never panics.
 
 ## What's only tested
 
@@ -128,6 +167,11 @@ with messages that have been addressed. They don't show that wording a message n
   runs of the server share no key or deal.
 - That every table is checked on time, how long each step gets, and that a panic at one table
   doesn't stop the others.
+- How well computer players bet, which has to win 600 of 1,000 games, and how much they stake.
+- Seating computer players, that they stay for the next game, and that their table is cleared when
+  the last person goes.
+- That their thinking doesn't hold up other tables. test/computers.py times `look` while 200 games
+  with five of them are played, and while nearly 5,000 keep running out of time.
 - Joining tables, players who move at once or are cut off, and the limits in NOTES.md.
   test/crowd.py tries every command on a built server that's at its limits.
 
