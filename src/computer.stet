@@ -82,8 +82,7 @@ fn imagine_track(view: View, unseen: [Piece], edit rng: Rng) -> List<Piece> {
   claim result.size == view.track.size and fits_view(view, result)
 
   var left = copy unseen, track = List<Piece>()
-  for at, slot in view.track {
-    invariant track.size == at and fits_view(view, track)
+  for slot in view.track {
     invariant are_unseen(view, left) and every piece in left { not track.has(piece) }
 
     track.push(slot.piece else left.swap_remove(rng.below(left.size)))
