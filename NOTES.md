@@ -20,8 +20,11 @@ None.
 11. A computer player makes exactly one legal move in each step that takes moves, and I never wait
     for it.
 12. No game moves on while there's no person at its table.
+13. A gift moves exactly the chips that I named, from me to the player that I named, and touches
+    nobody else's chips or the pot.
+14. Nobody but me can give my chips away.
 
-Rules 4 to 9 protect a computer player as they do a person.
+Rules 4 to 9 and 14 protect a computer player as they do a person.
 
 ## Other rules that a player would notice
 - Nobody waits for a player who has gone. They keep their chips, and can still win. If they rejoin,
@@ -30,6 +33,13 @@ Rules 4 to 9 protect a computer player as they do a person.
   even if the player has already moved. A `place` that comes too late lays its piece at the player's
   next place, if they still hold it.
 - A move can't be taken back. A player with no chips still drafts and builds, and passes on bets.
+- I can't give away chips that my sealed bet needs (rule 4), though the list of chips still shows
+  them. Only I am told of that refusal. What others work out from a gift that I choose to make is
+  part of the game.
+- Only the list of chips says who may be given some (rule 5). So a player who has staked their last
+  chip may once that bet is shown, and not while it's sealed. So may one who gave their last away,
+  or who has already had a gift in this round.
+- If nobody was paid anything, a stake goes back to whoever made it, even if the chips were a gift.
 - The last pot is shared out straight after the last settlement, with no pause. A game that's
   dropped or called off has no shares and no winner.
 - Players with equal chips share the win. After a game, those still there can start another.
