@@ -3,12 +3,17 @@ import ./pieces { Marble }
 
 pub const starting_chips = 60
 pub const max_stake = 10
+pub const max_gift = 10
 pub const exact_odds = 4
 
 pub type Stake = Int where 1 <= it <= max_stake
+pub type GiftSize = Int where 1 <= it <= max_gift
 
 // `place` is a piece's number, or one more than the last for the mug.
 pub data Bet { seat: Size, marble: Marble, place: Size, stake: Stake }
+
+// `giver` and `receiver` are seats.
+pub data Gift { giver: Size, receiver: Size, chips: GiftSize }
 
 // Where each marble stopped.
 pub data Stops { cork: Size, glass: Size, steel: Size }
@@ -70,10 +75,12 @@ fn share_out(prizes: [Int], pot: Int) -> List<Int> {
 }
 
 // `pot` is what earlier rounds carried over, and doesn't include the stakes of `bets`. `paid` is
-// all that each seat's bets have been paid in this game.
+// all that each seat's bets have been paid in this game, and `net_gifts` is all that it has been
+// given, less all that it gave.
 pub type Bank {
   pub readonly chips: List<Int>,
   pub readonly paid: List<Int>,
+  pub readonly net_gifts: List<Int>,
   pub readonly bets: List<Bet> = [],
   pub readonly pot: Int = 0,
 }
@@ -82,17 +89,23 @@ pub type Bank {
   claim @pot >= 0 and every held in @chips { held >= 0 }
   claim every bet in @bets { bet.seat < @chips.size }
   claim @paid.size == @chips.size and every total in @paid { total >= 0 }
+  claim @net_gifts.size == @chips.size and @net_gifts.sum() == 0
 
-  // Nobody gets ahead until a bet has been paid.
+  // Until a bet has been paid, only a gift gets anyone ahead.
   claim if @paid.sum() == 0 {
-    every held in @chips { held <= starting_chips }
+    every seat, held in @chips { held <= starting_chips + @net_gifts[seat] }
   }
 
 pub fn Bank.new(players: Size) -> Bank {
   claim result.chips.size == players and every held in result.chips { held == starting_chips }
   claim every total in result.paid { total == 0 }
+  claim every net in result.net_gifts { net == 0 }
 
-  Bank { chips: List.filled(players, starting_chips), paid: List.filled(players, 0) }
+  Bank {
+    chips: List.filled(players, starting_chips),
+    paid: List.filled(players, 0),
+    net_gifts: List.filled(players, 0),
+  }
 }
 
 pub fn Bank.can_afford(self, bet: Bet) -> Bool {
@@ -110,6 +123,16 @@ pub fn Bank.take_bet(edit self, bet: Bet) {
 
   @chips[bet.seat] -= bet.stake
   @bets.push(bet)
+}
+
+pub fn Bank.hand_over(edit self, gift: Gift) {
+  proved require gift.giver < @chips.size and gift.receiver < @chips.size
+  proved require gift.giver != gift.receiver and gift.chips <= @chips[gift.giver]
+
+  @chips[gift.giver] -= gift.chips
+  @chips[gift.receiver] += gift.chips
+  @net_gifts[gift.giver] -= gift.chips
+  @net_gifts[gift.receiver] += gift.chips
 }
 
 // `paid` is less than `due` if the pot was short.
@@ -228,9 +251,9 @@ pub fn Bank.share_last_pot(edit self) -> List<Int> {
     }
   }
 
-  // If nobody was paid, each player is short by just what they staked.
+  // If nobody was paid, each player is short by just what they staked, once gifts are allowed for.
   shares = if @paid.sum() == 0 {
-    @chips.map(held => starting_chips - held)
+    List.filled_by(@chips.size, seat => starting_chips + @net_gifts[seat] - @chips[seat])
   } else {
     apportion(@pot, @paid)
   }
@@ -248,7 +271,7 @@ pub spec fn is_last_pot_shared(was: Bank, now: Bank, shares: [Int]) -> Bool {
     and now.paid == was.paid
     and (every seat, held in now.chips { held == was.chips[seat] + shares[seat] })
     and if was.paid.sum() == 0 {
-      every held in now.chips { held == starting_chips }
+      every seat, held in now.chips { held == starting_chips + was.net_gifts[seat] }
     } else {
       is_apportioned(shares, was.pot, was.paid)
     }

@@ -53,6 +53,17 @@ test "if nobody was paid, the last pot gives everyone back what they staked" {
   expect bank.chips == [60, 60, 60] and bank.pot == 0
 }
 
+test "a gift isn't given back with the stakes, even if it was staked" {
+  var bank = Bank(3)
+  for _ in 0..6 { _ = bank.play([(2, :cork, 9, 10)]) }
+  bank.hand_over(Gift { giver: 0, receiver: 2, chips: 5 })
+  expect bank.chips == [55, 60, 5] and bank.pot == 60 and bank.paid == [0, 0, 0]
+
+  expect bank.play([(0, :cork, 9, 1), (2, :cork, 9, 3)]) == [0, 0]
+  expect bank.share_last_pot() == [1, 0, 63]
+  expect bank.chips == [55, 60, 65] and bank.pot == 0
+}
+
 test "spare chips go one each to those who lost most by rounding, and on a tie to earlier seats" {
   expect apportion(50, [40, 20, 0]) == [33, 17, 0]
   expect apportion(10, [4, 4, 4]) == [4, 3, 3]
