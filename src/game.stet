@@ -1,6 +1,6 @@
 // The rules of one game. It goes in steps: everyone makes one secret move, in any order, and then
 // `advance` begins the next step. Nothing here waits, or knows about connections.
-import ./bank { Bank, Bet, Payout, Stake, Stops }
+import ./bank { Bank, Bet, Gift, Payout, Stake, Stops }
 import ./physics
 import ./pieces { Marble, Piece }
 
@@ -39,14 +39,19 @@ pub type Refusal =
   | no_such_spot
   | first_piece
   | too_few_chips
+  | gift_to_self
+  | already_given
+  | receiver_has_chips
+  | chips_staked
 
-// Everything here but `has_moved` is the player's secret.
+// A player's part in one round. Everything here but `has_moved` and `has_given` is their secret.
 data Player {
   pack: List<Piece>,
   hand: List<Piece> = [],
   laid: List<Piece> = [],
   sealed_bet: Bet? = none,
   has_moved: Bool = false,
+  has_given: Bool = false,
 }
 
 // There's a round for each player, and a shuffled deck for each round. `round` counts from 0.
@@ -210,6 +215,24 @@ pub fn Game.play(edit self, seat: Size, move: Move) {
   }
 
   player.has_moved = true
+}
+
+// A gift isn't a move, so any step takes one, whether or not the giver has moved.
+pub fn Game.give(edit self, gift: Gift) {
+  proved require gift.giver < @size and gift.receiver < @size and not @is_over()
+
+  edit giver = @players[gift.giver]
+  if gift.receiver == gift.giver { fail Refusal.gift_to_self }
+  if giver.has_given { fail Refusal.already_given }
+  if @bank.chips[gift.receiver] > 0 { fail Refusal.receiver_has_chips }
+
+  // A sealed bet's stake is still among the giver's chips, and has to stay there.
+  left = @bank.chips[gift.giver] - gift.chips
+  if left < 0 { fail Refusal.too_few_chips }
+  if giver.sealed_bet is some(bet) and left < bet.stake { fail Refusal.chips_staked }
+
+  giver.has_given = true
+  @bank.hand_over(gift)
 }
 
 // Ends this step. Anyone who hasn't moved doesn't bet, or picks or places the piece whose position

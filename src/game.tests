@@ -211,3 +211,78 @@ test "in any game, the bets that were made are settled on the pieces that were l
 
   expect game.bank.chips.sum() == 60 * size and game.bank.pot == 0
 }
+
+// It's the draft of round 3. Each seat has lost that many of its chips, and been paid nothing.
+fn after_losing(losses: [Int]) -> Game {
+  var game = unshuffled(PlayerCount(losses.size))
+  for _ in 0..2 {
+    for marble in Marble.all {
+      game.advance_to(:betting(marble))
+      far_off: Spot = if game.stops().of_marble(marble) < 7 { :mug } else { :piece(2) }
+      for seat, loss in losses {
+        stake = Stake.of(min(10, loss - (60 - game.bank.chips[seat]))) else continue
+        game.play(seat, :bet(marble, far_off, stake))
+      }
+    }
+
+    game.advance_to(:drafting)
+  }
+
+  game
+}
+
+fn gift(giver: Size, receiver: Size, chips: bank.GiftSize) -> Gift {
+  Gift { giver, receiver, chips }
+}
+
+test "a player may give their last chip, and then be given some" {
+  var game = after_losing([0, 56, 60, 0])
+  expect game.give(gift(1, 2, 5)) fails :too_few_chips
+  game.give(gift(1, 2, 4))
+  game.give(gift(0, 1, 10))
+  expect game.bank.chips == [50, 10, 4, 60] and game.bank.pot == 116
+
+  // The third seat has none again in round 4, when the first may give again.
+  game.advance_to(:betting(:cork))
+  game.play(2, :bet(:cork, if game.stops().cork < 7 { :mug } else { :piece(2) }, 4))
+  game.advance_to(:drafting)
+  game.give(gift(0, 2, 1))
+  expect game.bank.chips == [49, 10, 1, 60]
+}
+
+test "any step of a round takes a player's gift, and none takes their second" {
+  var game = after_losing([0, 0, 60, 60])
+  game.give(gift(0, 2, 1))
+  while game.round == 2 {
+    var trial = copy game
+    expect trial.give(gift(0, 3, 1)) fails :already_given
+    expect trial.give(gift(1, 2, 1)) fails :receiver_has_chips
+    expect trial.give(gift(3, 3, 1)) fails :gift_to_self
+    expect trial == game
+    expect trial.give(gift(1, 3, 1)) succeeds
+    game.end_step()
+  }
+
+  expect game.give(gift(0, 3, 1)) succeeds
+}
+
+test "chips that a sealed bet needs can't be given, and still count as their owner's" {
+  var game = after_losing([48, 50, 60])
+  game.advance_to(:betting(:cork))
+  for seat in 0..2 { game.play(seat, :bet(:cork, :mug, 10)) }
+  expect game.give(gift(0, 1, 1)) fails :receiver_has_chips
+  expect game.give(gift(0, 2, 3)) fails :chips_staked
+  game.give(gift(0, 2, 2))
+
+  game.end_step()
+  expect game.bank.chips == [0, 0, 2]
+  expect game.give(gift(2, 1, 1)) succeeds
+}
+
+test "chips that were given away can't be staked" {
+  var game = after_losing([48, 0, 60])
+  game.advance_to(:betting(:cork))
+  game.give(gift(0, 2, 3))
+  expect game.play(0, :bet(:cork, :mug, 10)) fails :too_few_chips
+  expect game.play(0, :bet(:cork, :mug, 9)) succeeds
+}

@@ -120,6 +120,10 @@ table explain_game(refusal: game.Refusal) -> Text {
   :no_such_spot       => "the track has no piece with that number."
   :first_piece        => "no marble can stop at piece 1, so choose a later spot."
   :too_few_chips      => "you don't have that many chips."
+  :gift_to_self       => "you can't give chips to yourself."
+  :already_given      => "you've already given chips in this round."
+  :receiver_has_chips => "you can only give to a player who has no chips."
+  :chips_staked       => "that would leave too few chips for your sealed bet."
 }
 
 // The listener calls this whenever a connection ends, unless handle_connection returned normally.
