@@ -3,6 +3,7 @@
 import codec
 import rate_limit { Bucket, BucketLimit }
 import sha256
+import ./bank { Gift, GiftSize }
 import ./command { Name }
 import ./computer
 import ./game { Game, Move, Phase, PlayerCount }
@@ -368,6 +369,23 @@ pub fn Party.play(edit self, edit mail: List<Notice>, client: ClientId, move: Mo
   waiting = if awaited.is_empty() { "" } else { " Waiting for {awaited.join(", ")}." }
   mail.push(Notice { to: client, text: "{story.confirmation(move)}{waiting}\n" })
   @advance_if_all_moved(edit mail)
+}
+
+pub fn Party.give(
+  edit self,
+  edit mail: List<Notice>,
+  client: ClientId,
+  name: Name,
+  chips: GiftSize,
+) {
+  giver = @seat_of(client)
+  edit contest = @contest else fail Refusal.no_game
+  receiver = @seats.find_where(seat => seat.name == name) else fail Refusal.no_such_name
+  gift = Gift { giver, receiver, chips }
+  contest.game.give(gift)
+
+  names = @names()
+  @tell_each(edit mail, seat => story.gift_news(@game().view(seat), names, gift))
 }
 
 fn Party.game(self) -> read Game { (@contest else panic("no game is under way")).game }

@@ -405,3 +405,151 @@ test "no computer player takes over for a person who has gone, and each stays wh
   expect not told.contains("bob bet")
   expect told.ends_with("At the table: ann, cleo, robo (computer). Anyone may type start.\n")
 }
+
+fn Party.advance_to(edit self, phase: Phase) {
+  var mail = List<Notice>()
+  while @game().phase != phase { @advance(edit mail) }
+}
+
+// It's the draft of round 3, and cleo has lost all her chips. Nobody else has bet.
+fn cleo_is_broke() -> Party {
+  var party = party_of(3), mail = List<Notice>()
+  party.start(edit mail, ClientId(ann))
+  for _ in 0..2 {
+    party.play_round(edit mail, Marble.all.map(marble => (cleo, marble, 10, 3)))
+  }
+
+  party
+}
+
+fn ann_has_given_cleo_five() -> Party {
+  var party = cleo_is_broke(), mail = List<Notice>()
+  party.give(edit mail, ClientId(ann), "cleo", 5)
+  party
+}
+
+test "in any step, everyone is told of a gift, and the step goes on as it was" {
+  var party = cleo_is_broke(), mail = List<Notice>()
+  news = "ann gives 5 chips to cleo.\nChips: ann 55, bob 60, cleo 5. Carried-over pot: 60.\n"
+  while party.contest is not none {
+    _ = tasks.sleep(1s)
+    var trial = copy party
+    mail.clear()
+    trial.give(edit mail, ClientId(ann), "cleo", 5)
+    expect told_to(mail, ann) == news and told_to(mail, bob) == news
+    expect told_to(mail, cleo).starts_with(news)
+    expect (told_to(mail, cleo) != news) == (party.game().phase is :betting(_))
+    expect trial.contest?.deadline == party.contest?.deadline
+    expect trial.game().phase == party.game().phase
+    expect trial.awaited_names() == party.awaited_names()
+    party.advance(edit mail)
+  }
+}
+
+test "a receiver is asked for their bet again, unless they've passed" {
+  var party = ann_has_given_cleo_five(), mail = List<Notice>()
+  expect party.give(edit mail, ClientId(bob), "cleo", 3) fails game.Refusal.receiver_has_chips
+  party.advance_to(:betting(:cork))
+  party.play(edit mail, ClientId(cleo), :bet(:cork, :mug, 5))
+  for seat in [ann, bob] { party.play(edit mail, ClientId(seat), :pass(:cork)) }
+  expect party.give(edit mail, ClientId(ann), "cleo", 1) fails game.Refusal.already_given
+
+  has_passed = each(false, true)
+  if has_passed { party.play(edit mail, ClientId(cleo), :pass(:glass)) }
+  mail.clear()
+  party.give(edit mail, ClientId(bob), "cleo", 3)
+
+  news = "bob gives 3 chips to cleo.\nChips: ann 55, bob 57, cleo 3. Carried-over pot: 60.\n"
+  bet: Move = :bet(:glass, :mug, 3)
+  if has_passed {
+    expect told_to(mail, cleo) == news
+    expect party.play(edit mail, ClientId(cleo), bet) fails game.Refusal.already_moved
+    party.advance_to(:betting(:steel))
+    expect party.play(edit mail, ClientId(cleo), :bet(:steel, :mug, 3)) succeeds
+  } else {
+    expect told_to(mail, cleo) == news + """
+      Where will glass stop? SPOT is 2 to 12 or mug, and CHIPS is 1 to 3.
+      Your move: bet glass SPOT CHIPS, or pass glass
+
+      """
+    expect party.play(edit mail, ClientId(cleo), bet) succeeds
+  }
+}
+
+test "a gift counts as neither staked nor paid when the last pot is shared out" {
+  var party = ann_has_given_cleo_five(), mail = List<Notice>()
+  if each("nobody is paid", "two are paid") == "nobody is paid" {
+    party.play_round(edit mail, [])
+    expect told_to(mail, bob).contains("""
+      ann was paid 0 in all, and gets a share of 0.
+      bob was paid 0 in all, and gets a share of 0.
+      cleo was paid 0 in all, and gets a share of 60.
+
+      Final chips: ann 55, bob 60, cleo 65.
+      """)
+  } else {
+    party.play_round(edit mail, [(ann, :cork, 10, 0), (cleo, :cork, 5, 0)])
+    expect told_to(mail, bob).contains("""
+      The last pot of 15 is shared out by what each player was paid.
+      ann was paid 40 in all, and gets a share of 10.
+      bob was paid 0 in all, and gets a share of 0.
+      cleo was paid 20 in all, and gets a share of 5.
+
+      Final chips: ann 95, bob 60, cleo 25.
+      """)
+  }
+
+  // The table's next game owes nothing to that gift.
+  mail.clear()
+  party.start(edit mail, ClientId(ann))
+  for _ in 0..3 { party.play_round(edit mail, []) }
+  expect told_to(mail, bob).contains("Final chips: ann 60, bob 60, cleo 60.")
+}
+
+const dan = 3
+
+// Betting on cork has opened in round 3, and robo and dan have no chips. The first two rounds are
+// played away from the table, since robo wouldn't choose to bet so badly.
+fn robo_and_dan_are_broke() -> Party {
+  var party = Party("oak", Pace { move_time: 90s, reveal_time: 2s }), mail = List<Notice>()
+  for seat in [ann, bob] { party.join(edit mail, ClientId(seat), player_names[seat]) }
+  party.seat_computer(edit mail, ClientId(ann), "robo")
+  party.join(edit mail, ClientId(dan), "dan")
+
+  var rigged = Game(4, List.filled(4, copy Piece.all[..]))
+  while rigged.view(ann).round < 2 {
+    if rigged.phase is :betting(marble) {
+      for seat in [robo, dan] { rigged.play(seat, :bet(marble, :mug, 10)) }
+    }
+
+    rigged.advance([0, 0, 0, 0])
+  }
+
+  party.begin_step(edit mail, rigged)
+  party.advance_to(:betting(:cork))
+  party
+}
+
+test "a computer player's pass stands after a gift, and it stakes the chips on the next marble" {
+  var party = robo_and_dan_are_broke(), mail = List<Notice>()
+  party.give(edit mail, ClientId(ann), "robo", 6)
+  expect party.awaited_names() == ["ann", "bob", "dan"]
+  party.advance_to(:betting(:steel))
+  expect party.game().view(ann).bank.bets is [bet]
+    and bet.seat == robo
+    and bet.marble is :glass
+    and 1 <= bet.stake <= 6
+}
+
+test "a person who has gone can be given chips, and sees them when they rejoin" {
+  var party = robo_and_dan_are_broke(), mail = List<Notice>()
+  party.leave(edit mail, ClientId(dan))
+  mail.clear()
+  party.give(edit mail, ClientId(bob), "dan", 2)
+  expect mail.map(notice => Int(notice.to)) == [ann, bob]
+  expect party.awaited_names() == ["ann", "bob"]
+
+  _ = party.rejoin(edit mail, ClientId(9), party.seats[dan].person().key)
+  expect told_to(mail, 9).contains("Chips: ann 60, bob 58, robo 0, dan 2.")
+  expect told_to(mail, 9).contains("CHIPS is 1 to 2.")
+}

@@ -1,6 +1,6 @@
 // Puts a game into words for one player. It's only given that player's View, so it has no secrets
 // to let slip. `names` has a name for each seat.
-import ./bank { Bet, Payout }
+import ./bank { Bet, Gift, Payout }
 import ./cards
 import ./game { Move, View }
 import ./physics { Failure, Run }
@@ -60,6 +60,17 @@ pub fn confirmation(move: Move) -> Text {
     :bet(_, _, _) => "Your bet is sealed."
     :pass(marble) => "You pass on {marble.name}."
   }
+}
+
+// What a player is told once a gift has been made.
+pub fn gift_news(view: View, names: [Text], gift: Gift) -> Text {
+  amount = gift.chips.with_noun("chip", "chips")
+  text = "{names[gift.giver]} gives {amount} to {names[gift.receiver]}.\n{chips(view, names)}"
+  if view.seat == gift.receiver and view.is_awaited[view.seat] and view.phase is :betting(marble) {
+    return text + ask_for_bet(view, marble)
+  }
+
+  text
 }
 
 // Tells a player who ran out of time of the piece at position `draw` in their pack or hand.
