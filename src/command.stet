@@ -1,5 +1,5 @@
 // Reads the lines that players type.
-import ./bank { Stake }
+import ./bank { GiftSize, Stake }
 import ./game { Move, Spot }
 import ./pieces { Marble, Piece }
 
@@ -20,6 +20,7 @@ pub type Command =
   | look
   | start
   | play(Move)
+  | give(Name, GiftSize)
 
 pub type Mistake =
   | unknown_command
@@ -32,6 +33,8 @@ pub type Mistake =
   | bad_bet
   | bad_stake
   | bad_pass
+  | bad_give
+  | bad_gift_size
 
 pub fn Mistake.explain(self) -> Text {
   match self {
@@ -45,6 +48,8 @@ pub fn Mistake.explain(self) -> Text {
     :bad_bet => "a bet looks like bet cork 4 10, or bet steel mug 2."
     :bad_stake => "a stake is 1 to {bank.max_stake} chips."
     :bad_pass => "a pass names its marble. Type pass MARBLE, as in pass cork."
+    :bad_give => "to give chips to a player who has none, type give NAME CHIPS."
+    :bad_gift_size => "a gift is 1 to {bank.max_gift} chips."
   }
 }
 
@@ -58,6 +63,7 @@ pub const help = """
     place PIECE            lay a piece from your hand face down
     bet MARBLE SPOT CHIPS  bet on where a marble stops, as in: bet cork 4 10
     pass MARBLE            make no bet on a marble, as in: pass cork
+    give NAME CHIPS        give 1 to 10 chips to a player who has none, once a round
     look                   show all that you can see
     pieces                 list every piece
     leave                  get up from the table
@@ -92,6 +98,8 @@ pub fn parse(line: [u8]) -> Command? fails Mistake {
     ["bet", ..] => fail Mistake.bad_bet
     ["pass", marble] => :play(:pass(Marble.from_name(marble) else fail Mistake.bad_pass))
     ["pass", ..] => fail Mistake.bad_pass
+    ["give", name, chips] => :give(parse_name(name), parse_gift_size(chips))
+    ["give", ..] => fail Mistake.bad_give
     else => fail Mistake.unknown_command
   }
 }
@@ -111,6 +119,11 @@ fn parse_bet(marble_word: Str, spot_word: Str, stake_word: Str) -> Move {
   :bet(marble, spot, Stake.of(chips) else fail Mistake.bad_stake)
 }
 
+fn parse_gift_size(word: Str) -> GiftSize {
+  chips = word.to_int() else fail Mistake.bad_gift_size
+  GiftSize.of(chips) else fail Mistake.bad_gift_size
+}
+
 expect parse("pick wok") == :play(:pick(:wok))
 expect parse("place wok loop") fails :bad_piece
 expect parse("bet steel mug 10") == :play(:bet(:steel, :mug, 10))
@@ -121,6 +134,8 @@ expect parse("Pass GLASS") == :play(:pass(:glass))
 expect parse(each("pass", "pass wood", "pass cork glass")) fails :bad_pass
 expect parse("pick kettle") fails :bad_piece
 expect parse("bet cork 4 {each("0", "-1", "11", "all", "99999999999999999999")}") fails :bad_stake
+expect parse("Give CLEO 10") == :give("cleo", 10)
+expect parse("give cleo {each("0", "11", "1.5", "99999999999999999999")}") fails :bad_gift_size
 expect parse("  JOIN\tOak  Ann-2 ") == :join("oak", "ann-2")
 expect parse(" ") is none
 expect parse("join oak") fails :bad_join

@@ -4,7 +4,7 @@ fn forms() -> List<Text> {
   listed.map(line => Text(line.trim().cut_text("  ").0)).filter(form => form.contains(" "))
 }
 
-expect forms().size == 8
+expect forms().size == 9
 
 test "a command with too few or too many words is told how to type it" {
   form = each(forms())

@@ -91,6 +91,13 @@ fn run(edit state: Kitchen, edit tx: Tx, client: ClientId, order: Command) {
     :play(move) => {
       state.at_own_table(edit tx, client, (party, mail) => party.play(edit mail, client, move))
     }
+    :give(name, chips) => {
+      state.at_own_table(
+        edit tx,
+        client,
+        (party, mail) => party.give(edit mail, client, name, chips),
+      )
+    }
   }
 }
 

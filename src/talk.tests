@@ -54,6 +54,7 @@ fn snoop(client: ClientId) -> Text {
   var told = send(client, "look")
   legal = legal_moves(told)
   var lines: List<Text> = ["start", "pieces", "help", "pass", "join oak zed", "rejoin oak bob"]
+  for name in names { lines.push("give {name} 10") }
   for piece in Piece.all { lines.append(["pick {piece.name}", "place {piece.name}"]) }
   for marble in Marble.all {
     lines.append([
