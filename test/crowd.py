@@ -83,6 +83,7 @@ def use_every_command(guests, before_each):
             ask(player, "help", "hang up")  # This skips what they've been told so far.
         move_all([f"{verb} {last_on_offer(player)}" for player in players], answer)
     move_all(["bet cork mug 3"] * 3, "Your bet is sealed")
+    ask(players[0], "give p1 10", "Sorry: you can only give to a player who has no chips")
     move_all(["pass glass"] * 3, "You pass")
     move_all(["leave"] * 3, "You leave the table")
     ask(spare, rejoin, "p0 is back")

@@ -48,14 +48,24 @@ def stop_of(marble, track):
     return len(track) + 1
 
 
-async def play(reader, writer, rng):
-    """Makes random moves. Returns each round's text, pieces laid and bets made."""
+def choose_gift(seat, rounds, rng):
+    """Players take turns, a step each, so that no gift is refused because another came first."""
+    text = rounds[-1]["text"]
+    chips = [int(count) for count in re.findall(r"p\d (\d+)", re.findall("Chips: .*", text)[-1])]
+    broke = [other for other, count in enumerate(chips) if count == 0]
+    turn = (len(rounds) + text.count("Your move")) % len(chips)
+    if turn == seat and broke and chips[seat] and not rounds[-1]["gifts"]:
+        return rng.choice(broke), rng.randint(1, min(10, chips[seat]))
+
+
+async def play(seat, reader, writer, rng):
+    """Makes random moves. Returns each round's text, pieces laid, and bets and gifts made."""
     rounds = []
     while True:
         line = (await reader.readline()).decode()
         assert line and not line.startswith(("Sorry", "Time's up")), line
         if line.startswith("=== Round"):
-            rounds.append({"text": "", "laid": [], "bets": []})
+            rounds.append({"text": "", "laid": [], "bets": [], "gifts": []})
         if not rounds:
             continue
         now = rounds[-1]
@@ -64,6 +74,9 @@ async def play(reader, writer, rng):
             writer.close()
             return rounds
         if match := re.match(r"Your move: (pick|place)", line):
+            if gift := choose_gift(seat, rounds, rng):
+                writer.write(f"give p{gift[0]} {gift[1]}\n".encode())
+                now["gifts"].append(gift)
             name, title, *_ = rng.choice(CARD.findall(now["text"].rsplit("what it is", 1)[1]))
             writer.write(f"{match[1]} {name}\n".encode())
             if match[1] == "place":
@@ -114,6 +127,13 @@ def audit(players, pieces):
         track = [pieces[title] for lap in zip(*(each["laid"] for each in order)) for title in lap]
         stops = {marble: stop_of(marble, track) for marble in MARBLES}
 
+        gifts = []
+        for seat, each in enumerate(told):
+            for receiver, count in each["gifts"]:
+                chips[seat] -= count
+                chips[receiver] += count
+                gifts.append(f"p{seat} gives {count} chip{'s' * (count > 1)} to p{receiver}.")
+
         prizes = []
         for seat, each in enumerate(told):
             for marble, place, stake in each["bets"]:
@@ -133,6 +153,7 @@ def audit(players, pieces):
         for each in told:
             text = each["text"]
             assert text.endswith(scores), (text, scores)
+            assert sorted(re.findall(r"^p\d gives .*", text, re.M)) == gifts, text
             shortfalls = re.findall(r"(\d+) was due and the pot held (\d+)", text)
             assert shortfalls == ([(str(due), str(available))] if due > available else []), text
             revealed = [int(n) for n in re.findall(r"^Piece (\d+),", text, re.M)]
@@ -151,7 +172,7 @@ async def run_table(number):
         seats.append((reader, writer))
     seats[0][1].write(b"start\n")
     rng = random.Random(number)
-    return await asyncio.gather(*(play(reader, writer, rng) for reader, writer in seats))
+    return await asyncio.gather(*(play(seat, *streams, rng) for seat, streams in enumerate(seats)))
 
 
 async def tournament():
@@ -159,6 +180,7 @@ async def tournament():
     games = await asyncio.wait_for(asyncio.gather(*map(run_table, range(TABLES))), 300)
     for players in games:
         audit(players, pieces)
+    assert any(each["gifts"] for players in games for rounds in players for each in rounds)
 
 
 command = [os.environ["PROGRAM"], "--listen", f"127.0.0.1:{PORT}", "--reveal-time", "0s"]
