@@ -116,7 +116,7 @@ pub fn Bank.take_bet(edit self, bet: Bet) {
   require @can_afford(bet)
   proved require @can_afford(bet)
   claim @bets == old @bets + [bet] and @pot == old @pot and @chips.size == (old @chips).size
-  claim @paid == old @paid
+  claim @paid == old @paid and @net_gifts == old @net_gifts
   claim every seat in 0..@chips.size {
     @chips[seat] == (old @chips)[seat] - if seat == bet.seat { bet.stake } else { 0 }
   }
@@ -128,11 +128,31 @@ pub fn Bank.take_bet(edit self, bet: Bet) {
 pub fn Bank.hand_over(edit self, gift: Gift) {
   proved require gift.giver < @chips.size and gift.receiver < @chips.size
   proved require gift.giver != gift.receiver and gift.chips <= @chips[gift.giver]
+  claim is_handed_over(old self, self, gift)
 
   @chips[gift.giver] -= gift.chips
   @chips[gift.receiver] += gift.chips
   @net_gifts[gift.giver] -= gift.chips
   @net_gifts[gift.receiver] += gift.chips
+}
+
+// Just the gift's chips move, between just those two seats. They're neither staked nor paid.
+pub spec fn is_handed_over(was: Bank, now: Bank, gift: Gift) -> Bool {
+  now.pot == was.pot
+    and now.bets == was.bets
+    and now.paid == was.paid
+    and now.chips.size == was.chips.size
+    and every seat, held in now.chips {
+      gain = if seat == gift.receiver {
+        gift.chips
+      } else if seat == gift.giver {
+        -gift.chips
+      } else {
+        0
+      }
+
+      held == was.chips[seat] + gain and now.net_gifts[seat] == was.net_gifts[seat] + gain
+    }
 }
 
 // `paid` is less than `due` if the pot was short.
@@ -184,6 +204,7 @@ pub fn Bank.settle(edit self, stops: Stops) -> List<Payout> {
 
   claim every seat in 0..@chips.size { @chips[seat] == (old @chips)[seat] + paid_to(seat, result) }
   claim every seat in 0..@paid.size { @paid[seat] == (old @paid)[seat] + paid_to(seat, result) }
+  claim @net_gifts == old @net_gifts
 
   // However short the pot is, being exactly right never loses chips.
   claim every payout in result {
@@ -251,16 +272,34 @@ pub fn Bank.share_last_pot(edit self) -> List<Int> {
     }
   }
 
-  // If nobody was paid, each player is short by just what they staked, once gifts are allowed for.
-  shares = if @paid.sum() == 0 {
-    List.filled_by(@chips.size, seat => starting_chips + @net_gifts[seat] - @chips[seat])
-  } else {
-    apportion(@pot, @paid)
-  }
+  shares = if @paid.sum() == 0 { losses(@chips, @net_gifts) } else { apportion(@pot, @paid) }
 
   for seat, share in shares { @chips[seat] += share }
   @pot = 0
   shares
+}
+
+// How many chips each seat is short of, gifts aside. If nobody was paid, that's what it staked.
+fn losses(chips: [Int], net_gifts: [Int]) -> List<Int> {
+  proved require net_gifts.size == chips.size and net_gifts.sum() == 0
+  proved require every seat, held in chips { 0 <= held <= starting_chips + net_gifts[seat] }
+  claim never panics
+  claim result.size == chips.size and result.sum() + chips.sum() == starting_chips * chips.size
+  claim every seat, lost in result { chips[seat] + lost == starting_chips + net_gifts[seat] }
+
+  // Nobody can have been given more chips than there are.
+  spec owned = net_gifts.map(net => starting_chips + net)
+  prove owned.sum() == starting_chips * chips.size
+  prove every seat in 0..chips.size { 0 <= owned[seat] <= owned.sum() }
+
+  var lost = List<Int>()
+  for seat, held in chips {
+    invariant lost.sum() + chips[..seat].sum() == starting_chips * seat + net_gifts[..seat].sum()
+
+    lost.push(starting_chips + net_gifts[seat] - held)
+  }
+
+  lost
 }
 
 pub spec fn is_last_pot_shared(was: Bank, now: Bank, shares: [Int]) -> Bool {
@@ -269,6 +308,7 @@ pub spec fn is_last_pot_shared(was: Bank, now: Bank, shares: [Int]) -> Bool {
     and now.pot == 0
     and now.bets.is_empty()
     and now.paid == was.paid
+    and now.net_gifts == was.net_gifts
     and (every seat, held in now.chips { held == was.chips[seat] + shares[seat] })
     and if was.paid.sum() == 0 {
       every seat, held in now.chips { held == starting_chips + was.net_gifts[seat] }

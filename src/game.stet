@@ -97,6 +97,7 @@ pub fn Game.new(size: PlayerCount, take decks: List<List<Piece>>) -> Game {
   claim never panics
   claim result.size == size and result.decks == decks and result.round == 0
   claim is_freshly_dealt(result) and every total in result.bank.paid { total == 0 }
+  claim every net in result.bank.net_gifts { net == 0 }
 
   players = deal(size, decks[0])
   Game { size, decks, players, bank: Bank(size) }
@@ -182,6 +183,9 @@ pub fn Game.play(edit self, seat: Size, move: Move) {
     if other != seat { @players[other] == (old @players)[other] }
   }
 
+  // It neither uses up their gift for the round, nor earns them another.
+  claim @players[seat].has_given == (old @players)[seat].has_given
+
   // Nobody bets on a marble after seeing the others' bets on it, or once it's rolling.
   claim if succeeds and move is :bet(marble, _, _) { @phase == :betting(marble) }
 
@@ -220,6 +224,16 @@ pub fn Game.play(edit self, seat: Size, move: Move) {
 // A gift isn't a move, so any step takes one, whether or not the giver has moved.
 pub fn Game.give(edit self, gift: Gift) {
   proved require gift.giver < @size and gift.receiver < @size and not @is_over()
+  claim if fails { identical(self, old self) }
+
+  // Every legal gift is taken just as it was made, and the reply to any other keeps every secret.
+  claim if gift_refusal_for((old self).view(gift.giver), gift) is some(refusal) {
+    fails refusal
+  } else {
+    succeeds
+  }
+
+  claim if succeeds { is_after_gift(old self, self, gift) }
 
   edit giver = @players[gift.giver]
   if gift.receiver == gift.giver { fail Refusal.gift_to_self }
@@ -246,6 +260,12 @@ pub fn Game.advance(edit self, draws: [Int]) {
   // Every step brings the end closer, and then everyone has a move again if the phase takes any.
   claim (old self).step() < @step() < most_steps * @size
   claim every seat in 0..@size { @awaits(seat) == @takes_moves() }
+
+  // No step makes a gift or undoes one, and only a new round lets a player give again.
+  claim @bank.net_gifts == (old @bank).net_gifts
+  claim every seat in 0..@size {
+    @players[seat].has_given == (@round == old @round and (old @players)[seat].has_given)
+  }
 
   // Each step carries out the moves that were made in it, and leads to the step that the rules
   // give.
@@ -306,6 +326,8 @@ fn Game.finish_placing(edit self, draws: [Int]) {
 fn Game.finish_betting(edit self, marble: Marble) {
   proved require @phase == :betting(marble)
   claim @decks == old @decks and is_after_betting(old self, self, marble)
+  claim @bank.net_gifts == (old @bank).net_gifts
+  claim every seat in 0..@size { @players[seat].has_given == (old @players)[seat].has_given }
 
   for seat, edit player in @players {
     invariant @bank.bets == (old @bank).bets + sealed_bets((old @players)[..seat])
@@ -358,6 +380,7 @@ pub data View {
   pack: List<Piece>,
   hand: List<Piece>,
   sealed_bet: Bet?,
+  has_given: Bool,
   track: List<Slot>,
   is_awaited: List<Bool>,  // for each seat
   bank: Bank,
@@ -395,6 +418,7 @@ pub fn Game.view(self, seat: Size) -> View {
     pack: player.pack,
     hand: player.hand,
     sealed_bet: player.sealed_bet,
+    has_given: player.has_given,
     track: List.filled_by(@track_size(), slot => @slot_seen_by(seat, slot)),
     is_awaited: List.filled_by(@size, other => @awaits(other)),
     bank: @bank,

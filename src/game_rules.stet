@@ -71,6 +71,30 @@ pub spec fn refusal_for(view: View, move: Move) -> Refusal? {
   }
 }
 
+// Likewise for a gift, from the giver's view.
+spec fn gift_refusal_for(view: View, gift: Gift) -> Refusal? {
+  held = view.bank.chips.get(view.seat) else 0
+  if gift.receiver == view.seat { return :gift_to_self }
+  if view.has_given { return :already_given }
+  if view.bank.chips.get(gift.receiver) != 0 { return :receiver_has_chips }
+  if gift.chips > held { return :too_few_chips }
+  if view.sealed_bet is some(bet) and gift.chips + bet.stake > held { return :chips_staked }
+  none
+}
+
+// The chips have changed hands, the giver has had their gift for the round, and that's all.
+pub spec fn is_after_gift(was: Game, now: Game, gift: Gift) -> Bool {
+  bank.is_handed_over(was.bank, now.bank, gift)
+    and now.step() == was.step()
+    and now.size == was.size
+    and now.phase == was.phase
+    and now.round == was.round
+    and now.decks == was.decks
+    and every seat, player in was.players {
+      now.players[seat] == Player { ..player, has_given: player.has_given or seat == gift.giver }
+    }
+}
+
 // `piece` has gone from one list to the end of another.
 spec fn is_moved(piece: Piece, from: [Piece], rest: [Piece], to: [Piece], more: [Piece]) -> Bool {
   from.find(piece) is some(at) and rest == from.without(at) and more == to + [piece]

@@ -3,9 +3,15 @@ import cli
 import net
 import tasks
 import server/listener
+import ./bank { Bank }
+import ./game { Game }
 import ./kitchen { Shared }
-import ./party { Pace }
+import ./party { Pace, Party }
 import ./talk
+
+// Chips are only ever given by Party.give, which takes them from the seat of the person who asked.
+claim never uses Bank.hand_over except [Game.give]
+claim never uses Game.give except [Party.give]
 
 data Options is cli.Cli {
   listen: net.Address,         // where players connect

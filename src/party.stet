@@ -378,6 +378,18 @@ pub fn Party.give(
   name: Name,
   chips: GiftSize,
 ) {
+  claim if fails { identical(self, old self) and mail == old mail }
+
+  // The gift is made as it was named, and from the seat that the client is in.
+  claim before Game.give(_, made) { is_named_by(old self, made, client, name, chips) }
+  claim if succeeds {
+    any Game.give(_, made) returned _ {
+      is_after_gift(old self, self, made)
+        and (old mail).is_prefix_of(mail)
+        and is_gift_news(self, mail[(old mail).size..], made)
+    }
+  }
+
   giver = @seat_of(client)
   edit contest = @contest else fail Refusal.no_game
   receiver = @seats.find_where(seat => seat.name == name) else fail Refusal.no_such_name

@@ -79,6 +79,31 @@ spec fn is_news(party: Party, notices: [Notice]) -> Bool {
   }
 }
 
+spec fn is_named_by(party: Party, gift: Gift, client: ClientId, name: Name, chips: Int) -> Bool {
+  party.seats.get(gift.giver)?.client() == client
+    and party.seats.get(gift.receiver)?.name == name
+    and gift.chips == chips
+}
+
+// The game has taken this gift, and the seats and the deadline are as they were.
+spec fn is_after_gift(was: Party, now: Party, gift: Gift) -> Bool {
+  identical(now.seats, was.seats)
+    and was.contest is some(earlier)
+    and now.contest is some(later)
+    and later.deadline == earlier.deadline
+    and game.is_after_gift(earlier.game, later.game, gift)
+}
+
+// Each of these notices tells of the gift from the view of the player that it's sent to.
+spec fn is_gift_news(party: Party, notices: [Notice], gift: Gift) -> Bool {
+  party.contest is some(contest) and every notice in notices {
+    any at, seat in party.seats {
+      seat.client() == notice.to
+        and notice.text == story.gift_news(contest.game.view(at), party.names(), gift)
+    }
+  }
+}
+
 spec fn awaits_no_computer(seats: [Seat], now: Game) -> Bool {
   now.size == seats.size and every at, seat in seats {
     if seat.is_computer() { not now.awaits(at) }
