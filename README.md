@@ -67,6 +67,20 @@ A player who runs out of time, or has gone, doesn't bet. Their pick or their pie
 at random, with each that's on offer equally likely. One who ran out of time is told which it was,
 and nobody else is.
 
+### Giving chips
+
+A player with no chips can only pass, so you may slide a few across. `give NAME CHIPS`, as in
+`give cleo 5`, hands 1 to 10 of yours to another player who has 0 in the list of chips. That may be
+a computer player, or a person who has gone. You may give once in each round, at any point until the
+next begins, but have to keep enough for a bet that you've sealed.
+
+The chips change hands at once, and everyone is told. A gift isn't a move, so the step, its time and
+who is waited for stay as they were. If betting is on and the receiver has yet to move, they're
+asked for their bet again. A pass that they've already made stands.
+
+A gift is for good, and counts as neither paid nor staked when the last pot is shared out. If one is
+refused, only you are told why, and you can still give in that round.
+
 ### How a marble rolls
 
 Height is in centimeters above the table. So is speed, which is how high it could carry the marble,
@@ -82,7 +96,8 @@ stop a marble at piece 1, so whoever lays that has no sure bet, and a bet on it 
 
 A computer player follows the same rules as you, and can win. It moves as each step begins, so you
 never wait for it. It knows only what `look` would show a person in its seat, and shares nothing
-with the others. It picks and lays at random, with each piece on offer equally likely.
+with the others. It picks and lays at random, with each piece on offer equally likely. It never
+gives chips. If it's given some while betting is on, it has already passed on that marble.
 
 It bets on every marble while it has chips. For each bet, it imagines 60 tracks, with its own pieces
 where it laid them and the other places filled at random from the pieces that it didn't draft. It
@@ -116,16 +131,27 @@ Against two players who pick, lay and bet at random, it won 71% of 20,000 simula
 - The draft, the building, the bets and the reveal follow the order above, and the track doesn't
   change once it's built. These rules never panic, and every step brings the game's end closer.
 
-Those two groups are about the game's rules. That a table hands them every move, stops at every
-step and plays its game to the end is only tested.
+**Gifts**
+
+- The rules take every gift that's allowed above, and so one from each player in a round at most.
+  They refuse any other, and change nothing.
+- A gift moves exactly its chips from the giver to the receiver. It leaves alone everyone else's
+  chips, the pot, the bets, what anyone was paid, the step and who has moved.
+- If nobody was paid anything, each player ends with 60 chips, plus what they were given, less what
+  they gave.
+
+Those three groups are about the game's rules. That a table hands them every move and gift, stops at
+every step and plays its game to the end is only tested.
 
 **Secrets**
 
 - A player's view of the game doesn't depend on the decks, on the others' packs, hands or sealed
   bets, or on their pieces that the reveal hasn't reached.
-- Whether the rules refuse a move, and why, follows from the mover's view alone.
+- Whether the rules refuse a move or a gift, and why, follows from that player's view alone.
 - The others are sent nothing about a move, except the news if it ends the step. That news, and
   what `look` shows, is made from the reader's own view. `look` also names who is being waited for.
+- The news of a gift is made from the gift and the reader's own view. A table sends nothing about
+  one that it refuses.
 - Each round is dealt from a deck of its own, which has every piece once.
 - A piece is chosen for a player by a fresh random draw of their own, among all that
   they have on offer. That a table ends every step that way is only tested.
@@ -134,6 +160,8 @@ step and plays its game to the end is only tested.
 
 - A person's move is made for the seat that they're in. During a game, a seat only passes to someone
   who gives its whole key, which is 16 random bytes. A computer player's seat has no key.
+- A gift comes from the seat of the person who asked for it, and is of the chips and to the player
+  that they named. Nothing else in the server makes a gift.
 - A step's deadline only changes as the last player leaves or the first comes back. When the table
   is checked, the step ends if its deadline has passed, and only then.
 - No move, departure or return leaves the game waiting only for players who have gone, or ends a
@@ -151,9 +179,9 @@ step and plays its game to the end is only tested.
 - At a table, `dismiss` only removes the computer player that it names. A join only removes the last
   computer player in the list, and only if the table is full. If refused, they remove nobody.
 
-The proofs stop at one table, in src/party.stet. They begin with a move that has been read, and end
-with messages that have been addressed. They don't show that wording a message, or choosing a
-computer player's move, never panics.
+The proofs stop at one table, in src/party.stet. They begin with a move or a gift that has been
+read, and end with messages that have been addressed. They don't show that wording a message, making
+a gift or choosing a computer player's move never panics.
 
 ## What's only tested
 
@@ -163,6 +191,7 @@ computer player's move, never panics.
   about leaving, rejoining and running out of time. src/talk.tests plays a round again with one
   player's secrets changed, and compares every byte that the others are sent.
 - That a player who ran out of time is told which piece was chosen, and that nobody else is.
+- That everyone is told of a gift, and that its receiver is asked for their bet again.
 - That the shuffle is even, that a key is told only to its owner and lets them back in, and that two
   runs of the server share no key or deal.
 - That every table is checked on time, how long each step gets, and that a panic at one table
