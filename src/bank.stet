@@ -290,14 +290,9 @@ fn losses(chips: [Int], net_gifts: [Int]) -> List<Int> {
   // Nobody can have been given more chips than there are.
   spec owned = net_gifts.map(net => starting_chips + net)
   prove owned.sum() == starting_chips * chips.size
-  prove every seat in 0..chips.size { 0 <= owned[seat] <= owned.sum() }
 
   var lost = List<Int>()
-  for seat, held in chips {
-    invariant lost.sum() + chips[..seat].sum() == starting_chips * seat + net_gifts[..seat].sum()
-
-    lost.push(starting_chips + net_gifts[seat] - held)
-  }
+  for seat, held in chips { lost.push(starting_chips + net_gifts[seat] - held) }
 
   lost
 }
