@@ -499,6 +499,14 @@ fn Party.end_step(self, edit mail: List<Notice>, edit next: Game) {
 }
 
 fn Party.tell_news(self, edit mail: List<Notice>, next: Game) {
+  proved require next.size == @seats.size
+  claim (old mail).is_prefix_of(mail)
+  claim every notice in mail[(old mail).size..] {
+    any at, seat in @seats {
+      seat.client() == notice.to and notice.text == story.news(next.view(at), @names())
+    }
+  }
+
   names = @names()
   @tell_each(edit mail, seat => story.news(next.view(seat), names))
 }
