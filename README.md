@@ -133,15 +133,16 @@ Against two players who pick, lay and bet at random, it won 71% of 20,000 simula
 
 **Gifts**
 
-- The rules take every gift that's allowed above, and so one from each player in a round at most.
-  They refuse any other, and change nothing.
+- The rules take every gift that's allowed above. They refuse any other, such as a player's second
+  in a round, and change nothing.
 - A gift moves exactly its chips from the giver to the receiver. It leaves alone everyone else's
   chips, the pot, the bets, what anyone was paid, the step and who has moved.
 - If nobody was paid anything, each player ends with 60 chips, plus what they were given, less what
   they gave.
 
 Those three groups are about the game's rules. That a table hands them every move and gift, stops at
-every step and plays its game to the end is only tested.
+every step and plays its game to the end is only tested. The proofs take the 60 starting chips and
+the limit of 10 on a stake or a gift from the code, so those numbers are only tested too.
 
 **Secrets**
 
@@ -150,8 +151,8 @@ every step and plays its game to the end is only tested.
 - Whether the rules refuse a move or a gift, and why, follows from that player's view alone.
 - The others are sent nothing about a move, except the news if it ends the step. That news, and
   what `look` shows, is made from the reader's own view. `look` also names who is being waited for.
-- The news of a gift is made from the gift and the reader's own view. A table sends nothing about
-  one that it refuses.
+- The news of a gift is made from the gift and the reader's own view. The others are sent nothing
+  about one that's refused.
 - Each round is dealt from a deck of its own, which has every piece once.
 - A piece is chosen for a player by a fresh random draw of their own, among all that
   they have on offer. That a table ends every step that way is only tested.
@@ -160,10 +161,10 @@ every step and plays its game to the end is only tested.
 
 - A person's move is made for the seat that they're in. During a game, a seat only passes to someone
   who gives its whole key, which is 16 random bytes. A computer player's seat has no key.
-- A gift comes from the seat of the person who asked for it, and is of the chips and to the player
-  that they named. Nothing else in the server makes a gift.
-- A step's deadline only changes as the last player leaves or the first comes back. When the table
-  is checked, the step ends if its deadline has passed, and only then.
+- A person's gift comes from their own seat, and hands the chips that they named to the player that
+  they named. That a gift is only made when its giver types `give` is only tested.
+- A step's deadline only changes as the last person leaves or the first comes back. That time runs
+  out at that deadline, and not before, is only tested.
 - No move, departure or return leaves the game waiting only for players who have gone, or ends a
   step in which someone else who is there has yet to move.
 - No game moves on while there's no person at its table. It can only be dropped or called off.
@@ -180,8 +181,8 @@ every step and plays its game to the end is only tested.
   computer player in the list, and only if the table is full. If refused, they remove nobody.
 
 The proofs stop at one table, in src/party.stet. They begin with a move or a gift that has been
-read, and end with messages that have been addressed. They don't show that wording a message, making
-a gift or choosing a computer player's move never panics.
+read, and end with messages that have been addressed. They don't rule out a panic in seating
+players, keeping time, wording a message, making a gift or choosing a computer player's move.
 
 ## What's only tested
 
