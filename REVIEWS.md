@@ -65,3 +65,50 @@ them, and README.md now says which part of each rule is proved.
   seat's client. No claim says who may call `Party.give`, or for whom, so "nobody but me can give my
   chips away" is only partly proved.
 - Stakes and gifts of up to 11, and 50 chips to begin with. The claims use the code's constants.
+
+## 2027-01-07, at 3a1a123
+
+I found no new bug. The code hasn't changed since the review above, so its bug is still open. I
+didn't check what README.md calls proved.
+
+### For the owner to decide
+
+NOTES.md allows each of these or is silent on it, and I saw each on the built server.
+
+- **A player who is cut off in the last reveal may never learn that they won.** bob's connection
+  closed as the last round's marbles left the chute, and he shared the win. Once the game was over,
+  his `rejoin` got only `no seat at that table has that key`.
+- **A player who rejoins isn't told what they missed of a roll.** During the reveal, bob was shown
+  the face-up pieces but nothing about the marbles. After the settlement, he was shown where they had
+  stopped and the new chips, but no bets or payouts. `look` gives that same text.
+- **Someone who walks away while connected slows every step.** bob never moved, and ann waited for
+  his time to run out in all 36 steps that took moves. She can't dismiss him, even between games.
+  With the usual times, such a player was only cut off after 33 and a half minutes.
+- **A key is shown only once.** `look` leaves it out. Without it, `join oak ann` gets `a game is
+  under way at that table`, with no word of `rejoin`. So does a lone player who leaves a game with
+  computer players in order to start afresh.
+- **A full server turns away a player whose old connection is still open.** With 5,000 connections,
+  a `rejoin` with the right key got `The kitchen is full`. It worked once the old one had closed.
+
+### What I tried
+
+All of it was on the built server.
+
+- **Silence, in real time.** Connections that sent nothing, half a line, or only a `join` were ended
+  after 1,800 s, whatever they had been sent since. One in a game was ended after 2,014 s, as
+  NOTES.md says. A player who stopped reading was dropped after 61 s.
+- **5,000 connections,** nearly all in games. Newcomers took the places of the two that had never
+  sent a line, and the next was turned away. SIGTERM then said goodbye to all 4,997 that I checked.
+  With only 1,024 files, the server took 704 connections and turned away the next.
+- **The reveal,** in 7,000 three-player games. Every speed, height, stop and "too slow" or "too fast"
+  matched a separate model. Each of the 24 pieces came up about equally often in a first pack.
+- **Computer players.** One won 71% of 5,000 games against two random players, as README.md says.
+- **Floods** of blank lines, `pieces`, `look`, wrong keys and new games, from three connections at
+  once. Another table was answered within 2 ms, and its steps kept their time.
+- **Long use.** Six connections played 183 games at one table, and 40,000 others were reset just
+  after asking to start a game. Memory didn't grow with either, and no file was left open.
+- **A server that's frozen** for 4 s, with 1 s for each move. All 50 picks that were sent meanwhile
+  were taken, and no game skipped a step.
+- **Odd clients:** one byte at a time, half a line while news arrives, a half-closed connection, a
+  byte-order mark, Telnet options and an HTTP request. Also a port that's in use, and reveal times of
+  over 100 years.
