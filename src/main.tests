@@ -818,3 +818,35 @@ test "of two players who give to a third at once, exactly one parts with chips" 
       }
   })
 }
+
+// Starts a game between ann, bob and robo, and returns what ann and bob are told.
+fn start_game_with_robo() -> (Text, Text) {
+  sit(["ann", "bob"])
+  seat_computers(["robo"])
+  (send("ann", "start\n"), receive("bob"))
+}
+
+test "a player who has walked away is waited for twice, and then leaves the table" with scenarios {
+  with_server(() => {
+    (opening, bobs_opening) = start_game_with_robo()
+    rejoin = rejoin_line(bobs_opening)
+    _ = send("ann", answer(opening))
+    wait(91s)
+    expect send("ann", answer(receive("ann"))).ends_with("Waiting for bob.\n")
+    expect receive("bob").ends_with("Your move: pick PIECE\n")
+
+    wait(91s)
+    told = receive("ann")
+    expect told.starts_with("Time's up for bob.\nbob has gone, and the game carries on.\n")
+    expect not told.contains(rejoin.trim().last_bytes(32))
+    expect receive("bob").cut_text(" is picked for you.\n").1
+      == "You leave the table, because you've twice kept others waiting until your time ran out.\n"
+        + "To come back, type: {rejoin}"
+    expect send("bob", "pick wok\n") == "Sorry: you aren't at a table. Type join TABLE NAME.\n"
+
+    rest = play_to_end(["ann"])
+    expect not rest.contains("Waiting for")
+    expect rest.ends_with("At the table: ann, robo (computer). {too_few}")
+    expect receive("bob") == ""
+  })
+}
