@@ -1,4 +1,5 @@
 import clock { FakeRandom }
+import random
 import tasks
 import ./bank { Stake }
 import ./physics
@@ -552,4 +553,80 @@ test "a person who has gone can be given chips, and sees them when they rejoin" 
   _ = party.rejoin(edit mail, ClientId(9), party.seats[dan].person().key)
   expect told_to(mail, 9).contains("Chips: ann 60, bob 58, robo 0, dan 2.")
   expect told_to(mail, 9).contains("CHIPS is 1 to 2.")
+}
+
+// What one of three people does next, or else what happens at their table.
+type Event = moves | fidgets | leaves | rejoins | time_runs_out | game_ends
+
+const events: List<Event> = List.filled(8, Event.moves)
+  + List.filled(6, Event.time_runs_out)
+  + [:fidgets, :fidgets, :leaves, :rejoins, :rejoins]
+
+// Does all that a player can without making a move.
+fn Party.fidget(edit self, edit mail: List<Notice>, client: ClientId) {
+  @look(edit mail, client)
+  expect @play(edit mail, client, :bet(:cork, :piece(1), 1)) fails
+  @give(edit mail, client, "robo", 1) catch _ {}
+}
+
+// Plays out the game with no waiting, and starts another with a seat for each of the three.
+fn Party.start_afresh(edit self, edit mail: List<Notice>) {
+  for who in [ann, bob, cleo] {
+    key = @seats[who].person().key
+    if @seats[who].client() is none { _ = @rejoin(edit mail, ClientId(who), key) }
+  }
+
+  while @contest is not none { @advance(edit mail) }
+  @start(edit mail, ClientId(ann))
+}
+
+// The test keeps its own count, by README.md's rule, of the waits that each person has caused.
+test "a person loses their seat just when they've kept another waiting twice" (seed: u32)
+    with Random = FakeRandom { seed } {
+  var rng = random.new(seed), party = party_of(3), mail = List<Notice>()
+  party.seat_computer(edit mail, ClientId(ann), "robo")
+  party.start(edit mail, ClientId(ann))
+
+  people = [ann, bob, cleo]
+  var is_there = [true; 3], waits = [0; 3]
+  for _ in 0..100 {
+    (who, game_now) = (rng.below(3), copy party.game())
+    is_ending = game_now.view(ann).round == 3 or rng.chance(0.02)
+    match if is_ending { Event.game_ends } else { events[rng.below(events.size)] } {
+      :moves if is_there[who] and game_now.awaits(who) => {
+        party.make_any_move(edit mail, who)
+        waits[who] = 0
+      }
+      :fidgets if is_there[who] => party.fidget(edit mail, ClientId(who))
+      :leaves if is_there[who] => {
+        party.leave(edit mail, ClientId(who))
+        is_there[who] = false
+      }
+      :rejoins => {
+        _ = tasks.sleep(1s)
+        _ = party.rejoin(edit mail, ClientId(who), party.seats[who].person().key)
+        is_there[who] = true
+        waits[who] = 0
+      }
+      :time_runs_out if is_there.has(true) => {
+        _ = tasks.sleep(90s)
+        party.keep_time(edit mail)
+        if people.any(other => is_there[other] and not game_now.awaits(other)) {
+          for late in people.filter(other => is_there[other] and game_now.awaits(other)) {
+            waits[late] += 1
+            is_there[late] = waits[late] < 2
+          }
+        }
+      }
+      :game_ends => {
+        party.start_afresh(edit mail)
+        is_there = [true; 3]
+        waits = [0; 3]
+      }
+      else => {}
+    }
+
+    expect people.map(seat => party.seats[seat].client() is not none) == is_there[..]
+    mail.clear()
+  }
 }
