@@ -23,6 +23,8 @@ None.
 13. A gift moves exactly the chips that I named, from me to the player that I named, and touches
     nobody else's chips or the pot.
 14. Nobody but me can give my chips away.
+15. Someone who stops moving makes me wait out two steps of a game at most, unless they rejoin.
+    Nobody loses their seat by running out of time unless they kept a person waiting twice.
 
 Rules 4 to 9 and 14 protect a computer player as they do a person.
 
@@ -68,3 +70,5 @@ Rules 4 to 9 and 14 protect a computer player as they do a person.
 - It ends a connection that's silent for 30 minutes, sends a line of more than 256 bytes, falls more
   than 64 KB behind in reading, or holds up a write for a minute.
 - During a game, a player may be silent for longer, by the time for two moves and a whole reveal.
+  One who is made to leave keeps that longer limit while they're at no table. A player who keeps
+  nobody waiting is never made to leave, but their connection still ends if they're silent so long.

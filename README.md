@@ -67,6 +67,11 @@ A player who runs out of time, or has gone, doesn't bet. Their pick or their pie
 at random, with each that's on offer equally likely. One who ran out of time is told which it was,
 and nobody else is.
 
+A person keeps others waiting when their time runs out in a step in which another person, who is
+still there, has moved. The second time, they leave the table as by `leave`, after being told of any
+piece that was chosen for them. They stay connected, and are told why, with their `rejoin` line. The
+count starts afresh when they move or rejoin, and with each game. Nothing else changes it.
+
 ### Giving chips
 
 A player with no chips can only pass, so you may slide a few across. `give NAME CHIPS`, as in

@@ -16,7 +16,9 @@ pub shared port Shared = SharedState<Kitchen>
 // What a client has yet to be sent. If `is_last` is set, its connection ends after that.
 pub data Outbox { text: Text = "", is_last: Bool = false }
 
-data Client { outbox: Outbox = Outbox {}, table_name: Name? = none }
+// A client that's made to leave a game has been silent for a while. It keeps that game's
+// `extra_silence` while it's at no table, or leaving could end its connection too.
+data Client { outbox: Outbox = Outbox {}, table_name: Name? = none, extra_silence: Duration = 0s }
 
 pub type Refusal = not_seated | already_seated
 
@@ -70,7 +72,7 @@ pub fn Kitchen.take_outbox(edit self, client: ClientId) -> Outbox {
 }
 
 pub fn Kitchen.expected_silence(self, client: ClientId) -> Duration {
-  table_name = @clients.at(client).table_name else return 0s
+  table_name = @clients.at(client).table_name else return @clients.at(client).extra_silence
   @parties.at(table_name).expected_silence()
 }
 
@@ -176,10 +178,18 @@ fn Kitchen.tables_due(self, now: MonotonicTime) -> List<Name> {
 }
 
 fn keep_time_at(table_name: Name) {
-  shared_state.change(Shared, (state, tx) => {
-    if not state.parties.has(table_name) { return }
-    state.change_party(edit tx, table_name, (party, mail) => party.keep_time(edit mail))
-  })
+  shared_state.change(Shared, (state, tx) => state.keep_time_at(edit tx, table_name))
+}
+
+fn Kitchen.keep_time_at(edit self, edit tx: Tx, table_name: Name) {
+  if not @parties.has(table_name) { return }
+
+  var removed = List<ClientId>()
+  @change_party(edit tx, table_name, (party, mail) => { removed = party.keep_time(edit mail) })
+  for client in removed {
+    @clients.at_to_edit(client).extra_silence = @expected_silence(client)
+    @clients.at_to_edit(client).table_name = none
+  }
 }
 
 fn call_off(table_name: Name) {

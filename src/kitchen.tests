@@ -141,9 +141,7 @@ test "whatever clients do, each sits where the kitchen thinks, and nothing is le
 fn Kitchen.let_time_pass(edit self, edit tx: Tx) {
   for _ in 0..20 {
     _ = tasks.sleep(90s)
-    for table_name in @tables_due(Clock.monotonic()) {
-      @change_party(edit tx, table_name, (party, mail) => party.keep_time(edit mail))
-    }
+    for table_name in @tables_due(Clock.monotonic()) { @keep_time_at(edit tx, table_name) }
   }
 }
 

@@ -850,3 +850,23 @@ test "a player who has walked away is waited for twice, and then leaves the tabl
     expect receive("bob") == ""
   })
 }
+
+test "at any pace, a player who is made to leave stays connected, and can rejoin" with scenarios {
+  move_time = each(90s, 1h)
+  settings: List<Text> = ["--listen", "127.0.0.1:8090", "--move-time={move_time}"]
+  scenarios.run(main, settings: settings, () => {
+    sit(["bob"])
+    wait(29m, jumps: 10)
+    sit(["ann"])
+    seat_computers(["robo"])
+    _ = send("ann", "start\n")
+    for _ in 0..2 {
+      _ = send("ann", answer(send("ann", "look\n")))
+      wait(move_time + 1s, jumps: 10)
+    }
+
+    told = receive("bob")
+    expect told.ends_with("To come back, type: {rejoin_line(told)}")
+    expect send("bob", rejoin_line(told)).ends_with("Your move: pick PIECE\n")
+  })
+}

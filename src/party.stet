@@ -50,7 +50,9 @@ pub type Refusal =
   | too_soon
 
 // `client` is none if the player has left during a game. Whoever knows `key` can take the seat.
-data Person { key: Text, client: ClientId?, rejoins: Bucket }
+// `has_stalled` is set if they've kept others waiting in this game, and not moved or rejoined
+// since.
+data Person { key: Text, client: ClientId?, rejoins: Bucket, has_stalled: Bool = false }
 
 type Occupant = person(Person) | computer
 
@@ -86,7 +88,9 @@ pub type Party {
 }
   claim @seats.size <= game.max_players
   claim if @contest is some(contest) {
-    contest.game.size == @seats.size and not contest.game.is_over()
+    contest.game.size == @seats.size
+      and not contest.game.is_last_settlement()
+      and not contest.game.is_over()
   }
 
   // A computer player has always made its move by the time that anyone could wait for it.
@@ -150,6 +154,8 @@ fn Party.tell_each(self, edit mail: List<Notice>, text_for: fn(Size) -> Text) {
 }
 
 fn Party.tell_all(self, edit mail: List<Notice>, text: Str) { @tell_each(edit mail, _ => text) }
+
+fn Party.rejoin_line(self, at: Size) -> Text { "rejoin {@table_name} {@seats[at].person().key}\n" }
 
 fn Party.roll_call(self) -> Text {
   advice = if @seats.size < game.min_players {
@@ -239,9 +245,13 @@ pub fn Party.leave(edit self, edit mail: List<Notice>, client: ClientId) {
     return @tell_all(edit mail, "{seat.name} leaves. {@roll_call()}")
   }
 
+  @vacate(edit mail, at)
+  if @is_deserted() { @set_deadline(time_to_come_back) } else { @advance_if_all_moved(edit mail) }
+}
+
+fn Party.vacate(edit self, edit mail: List<Notice>, at: Size) {
   @seats[at].person().client = none
   @tell_all(edit mail, "{@seats[at].name} has gone, and the game carries on.\n")
-  if @is_deserted() { @set_deadline(time_to_come_back) } else { @advance_if_all_moved(edit mail) }
 }
 
 // Returns the client that had the seat until now, since a dead connection can take minutes to
@@ -259,6 +269,7 @@ pub fn Party.rejoin(edit self, edit mail: List<Notice>, client: ClientId, key: S
 
   if @is_deserted() { @set_deadline(@pace.time_for(@game().phase)) }
   displaced = replace(edit @seats[at].person().client, client)
+  @seats[at].person().has_stalled = false
   @tell_all(edit mail, "{@seats[at].name} is back.\n")
   @look(edit mail, client)
 
@@ -322,13 +333,14 @@ pub fn Party.start(edit self, edit mail: List<Notice>, client: ClientId) {
   if @contest is not none { fail Refusal.game_under_way }
   size = PlayerCount.of(@seats.size) else fail Refusal.too_few_players
 
+  for edit seat in @seats {
+    if edit seat.occupant is :person(person) { person.has_stalled = false }
+  }
+
   starter = @seats[@seat_of(client)].name
   @tell_all(edit mail, "{starter} starts the game. You have {@pace.move_time} for each move.\n")
   @tell_all(edit mail, story.last_pot_rule)
-  @tell_each(
-    edit mail,
-    at => "If you're cut off, type: rejoin {@table_name} {@seats[at].person().key}\n",
-  )
+  @tell_each(edit mail, at => "If you're cut off, type: {@rejoin_line(at)}")
   @begin_step(edit mail, Game(size, List.filled_by(size, _ => shuffled_deck())))
 }
 
@@ -364,6 +376,7 @@ pub fn Party.play(edit self, edit mail: List<Notice>, client: ClientId, move: Mo
   seat = @seat_of(client)
   edit contest = @contest else fail Refusal.no_game
   contest.game.play(seat, move)
+  @seats[seat].person().has_stalled = false
 
   awaited = @awaited_names()
   waiting = if awaited.is_empty() { "" } else { " Waiting for {awaited.join(", ")}." }
@@ -433,18 +446,57 @@ pub fn Party.is_due(self, now: MonotonicTime) -> Bool {
   @contest is some(contest) and contest.deadline <= now
 }
 
-// Moves the game on, if its deadline has passed.
-pub fn Party.keep_time(edit self, edit mail: List<Notice>) {
+// Moves the game on, if its deadline has passed. Returns the clients who were made to leave.
+pub fn Party.keep_time(edit self, edit mail: List<Notice>) -> List<ClientId> {
   claim any Clock.monotonic() returned now {
     has_moved_on(old self, self) == (old self).is_due(now)
   }
 
-  if not @is_due(Clock.monotonic()) { return }
-  if @is_deserted() { return @end_game(edit mail) }
+  if not @is_due(Clock.monotonic()) { return [] }
+  if @is_deserted() {
+    @end_game(edit mail)
+    return []
+  }
 
   late = @awaited_names()
   if not late.is_empty() { @tell_all(edit mail, "Time's up for {late.join(", ")}.\n") }
-  @advance(edit mail)
+
+  // Whoever has to leave is told of the piece that's chosen for them, but not of the next step.
+  var next = copy @game()
+  @end_step(edit mail, edit next)
+  removed = @count_stalls(edit mail)
+  @begin_step(edit mail, next)
+  removed
+}
+
+// Time has run out. If a person who is there has moved, those who haven't have kept them waiting,
+// and leave if it's the second time. Returns the clients who leave.
+fn Party.count_stalls(edit self, edit mail: List<Notice>) -> List<ClientId> {
+  var removed = List<ClientId>()
+  if not @is_anyone_waiting() { return removed }
+
+  for at in 0..@seats.size {
+    client = @seats[at].client() else continue
+    if not @game().awaits(at) { continue }
+    if @seats[at].person().has_stalled {
+      why = "You leave the table, because you've twice kept others waiting until your time ran out."
+      mail.push(Notice { to: client, text: "{why}\nTo come back, type: {@rejoin_line(at)}" })
+      @vacate(edit mail, at)
+      removed.push(client)
+    } else {
+      @seats[at].person().has_stalled = true
+    }
+  }
+
+  removed
+}
+
+fn Party.is_anyone_waiting(self) -> Bool {
+  for at, seat in @seats {
+    if seat.client() is not none and not @game().awaits(at) { return true }
+  }
+
+  false
 }
 
 fn Party.advance(edit self, edit mail: List<Notice>) {
@@ -457,13 +509,6 @@ fn Party.advance(edit self, edit mail: List<Notice>) {
 
   var next = copy @game()
   @end_step(edit mail, edit next)
-
-  // There's no round to come, so the last pot is shared out with no pause.
-  if next.is_last_settlement() {
-    @tell_news(edit mail, next)
-    @end_step(edit mail, edit next)
-  }
-
   @begin_step(edit mail, next)
 }
 
@@ -473,7 +518,8 @@ fn Party.end_step(self, edit mail: List<Notice>, edit next: Game) {
   proved require next.size == @seats.size and has_anyone(self)
   claim next.size == @seats.size and next.step() > (old next).step()
   claim every seat in 0..next.size { next.awaits(seat) == next.takes_moves() }
-  claim if (old next).takes_moves() { not next.is_over() and not next.is_last_settlement() }
+  claim next.is_over() == (old next).is_last_settlement()
+  claim if (old next).takes_moves() { not next.is_last_settlement() }
 
   // Nobody is sent anything unless someone who is there has yet to move.
   claim (old mail).is_prefix_of(mail)
@@ -512,16 +558,16 @@ fn Party.tell_news(self, edit mail: List<Notice>, next: Game) {
 }
 
 fn Party.begin_step(edit self, edit mail: List<Notice>, take next: Game) {
-  proved require next.size == @seats.size and has_anyone(self)
+  proved require next.size == @seats.size and not next.is_over() and has_anyone(self)
   proved require every seat in 0..next.size { next.awaits(seat) == next.takes_moves() }
-  claim if next.is_over() { @contest is none } else { identical(@seats, old @seats) }
+  claim if next.is_last_settlement() { @contest is none } else { identical(@seats, old @seats) }
 
   // Until the game is over, each player is only sent the news in their own view.
   claim (old mail).is_prefix_of(mail)
-  claim if not next.is_over() { is_news(self, mail[(old mail).size..]) }
+  claim if not next.is_last_settlement() { is_news(self, mail[(old mail).size..]) }
 
   // Each step gets the time that's set for it, from when it begins.
-  claim if not next.is_over() {
+  claim if not next.is_last_settlement() {
     @contest is some(contest)
       and is_after_computers(@seats, old next, contest.game)
       and any Clock.monotonic() returned now {
@@ -531,10 +577,19 @@ fn Party.begin_step(edit self, edit mail: List<Notice>, take next: Game) {
 
   @move_computers(edit next)
   @tell_news(edit mail, next)
-  if next.is_over() { return @end_game(edit mail) }
+  if next.is_last_settlement() { return @finish_game(edit mail, next) }
 
   deadline = Clock.monotonic() + @pace.time_for(next.phase)
   @contest = Contest { game: next, deadline }
+}
+
+// There's no round to come, so the last pot is shared out with no pause.
+fn Party.finish_game(edit self, edit mail: List<Notice>, take last: Game) {
+  proved require last.size == @seats.size and last.is_last_settlement() and has_anyone(self)
+
+  @end_step(edit mail, edit last)
+  @tell_news(edit mail, last)
+  @end_game(edit mail)
 }
 
 // Computer players only move here, as a step begins. So nobody waits for one, and nothing that

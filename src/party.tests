@@ -252,13 +252,13 @@ test "nothing that has happened at a table foretells the piece that's chosen for
     for _ in 0..50 * on_offer * on_offer {
       var trial = copy party
       mail.clear()
-      trial.keep_time(edit mail)
+      _ = trial.keep_time(edit mail)
       counts.increment(before.map(view => position_chosen(view, trial.game().view(view.seat))))
     }
 
     expect counts.size == on_offer * on_offer
     expect counts.all((_, count) => 15 < count < 100)
-    party.keep_time(edit mail)
+    _ = party.keep_time(edit mail)
   }
 }
 
@@ -266,10 +266,11 @@ test "a player who runs out of time is told which piece was chosen, and nobody e
   var party = party_of(3), mail = List<Notice>()
   party.start(edit mail, ClientId(ann))
   for step in 0..12 {
+    _ = party.rejoin(edit mail, ClientId(bob), party.seats[bob].person().key)  // to keep his seat
     for seat in [ann, cleo] { party.make_any_move(edit mail, seat) }
     mail.clear()
     _ = tasks.sleep(90s)
-    party.keep_time(edit mail)
+    _ = party.keep_time(edit mail)
 
     after = party.game().view(bob)
     chosen = if step < 5 {
@@ -610,7 +611,7 @@ test "a person loses their seat just when they've kept another waiting twice" (s
       }
       :time_runs_out if is_there.has(true) => {
         _ = tasks.sleep(90s)
-        party.keep_time(edit mail)
+        _ = party.keep_time(edit mail)
         if people.any(other => is_there[other] and not game_now.awaits(other)) {
           for late in people.filter(other => is_there[other] and game_now.awaits(other)) {
             waits[late] += 1
@@ -629,4 +630,69 @@ test "a person loses their seat just when they've kept another waiting twice" (s
     expect people.map(seat => party.seats[seat].client() is not none) == is_there[..]
     mail.clear()
   }
+}
+
+// A game has just started between robo and some people, whose clients are numbered by their seats.
+fn game_with_robo(people: Size) -> Party {
+  var party = Party("oak", Pace { move_time: 90s, reveal_time: 2s }), mail = List<Notice>()
+  for seat in 0..people { party.join(edit mail, ClientId(seat), player_names[seat]) }
+  party.seat_computer(edit mail, ClientId(ann), "robo")
+  party.start(edit mail, ClientId(ann))
+  party
+}
+
+// Only these seats move before time runs out. Returns those who have to leave.
+fn Party.time_out(edit self, movers: [Size]) -> List<Int> {
+  var mail = List<Notice>()
+  for seat in movers { @make_any_move(edit mail, seat) }
+  _ = tasks.sleep(90s)
+  @keep_time(edit mail).map(client => Int(client))
+}
+
+test "a move or a rejoin starts the count afresh, and a look doesn't" {
+  var party = game_with_robo(2), mail = List<Notice>()
+  expect party.time_out([ann]) == []
+  for seat in [ann, bob] { party.make_any_move(edit mail, seat) }
+  expect party.time_out([ann]) == []
+  party.look(edit mail, ClientId(bob))
+  expect party.time_out([ann]) == [bob]
+
+  _ = party.rejoin(edit mail, ClientId(bob), party.seats[bob].person().key)
+  expect party.time_out([ann]) == []
+  expect party.time_out([ann]) == [bob]
+}
+
+test "the count lasts from one round to the next, and a gift doesn't change it" {
+  var party = game_with_robo(2), mail = List<Notice>()
+  party.advance_to(:betting(:steel))
+  expect party.time_out([ann]) == []
+  while party.game().phase is not :drafting { expect party.time_out([]) == [] }
+  expect party.time_out([ann]) == [bob]
+
+  party = cleo_is_broke()
+  expect party.time_out([ann]) == []
+  party.give(edit mail, ClientId(bob), "cleo", 5)
+  expect party.time_out([ann]) == [bob, cleo]
+}
+
+test "if no person ever moves, all keep their seats to the game's end" {
+  var party = each(solo_game(), game_with_robo(2))
+  before = party.names()
+  while party.contest is not none { expect party.time_out([]) == [] }
+  expect party.names() == before
+}
+
+test "two players who never move both leave as the second pick ends" {
+  var party = party_of(3), mail = List<Notice>()
+  party.start(edit mail, ClientId(ann))
+  expect party.time_out([ann]) == []
+  expect party.time_out([ann]) == [bob, cleo]
+  expect party.awaited_names() == ["ann"]
+}
+
+test "a step that everyone misses neither adds to the count nor starts it afresh" {
+  var party = game_with_robo(2)
+  expect party.time_out([ann]) == []
+  expect party.time_out([]) == []
+  expect party.time_out([ann]) == [bob]
 }

@@ -124,24 +124,24 @@ data Secrets { last_pick: Choice, placings: [Choice; 4] }
 type Mishap = no_mishap | ann_rejoins | bob_rejoins | ann_runs_out_of_time
 
 // Stops as soon as time is called, so that several steps that time out don't run on into the
-// reveal.
-fn run_out_of_time(client: ClientId) -> Text {
+// reveal. `rejoin` brings ann back if she has had to leave.
+fn run_out_of_time(client: ClientId, rejoin: Str) -> Text {
   _ = tasks.sleep(pace.move_time)
   _ = tasks.within(150ms, kitchen.keep_time)
   told = receive(client)
   expect told.starts_with("Time's up for ann.")
-  told
+  if told.contains("You leave the table") { told + send(client, rejoin) } else { told }
 }
 
 test "once a step has ended, no line that answered it counts for the next, except a place"
     with Shared = kitchen.new(pace) {
   players = start_game(3)
-  is_late = each(false, true)
+  (rejoin, is_late) = (rejoin_line(receive(players[0])), each(false, true))
   for step in 0..12 {
     _ = receive(players[0])
     stale = legal_moves(send(players[0], "look")).filter(line => not line.starts_with("place "))
     for player in players[1..] { _ = choose(player, step) }
-    _ = if is_late { run_out_of_time(players[0]) } else { choose(players[0], step) }
+    _ = if is_late { run_out_of_time(players[0], rejoin) } else { choose(players[0], step) }
 
     before = send(players[0], "look")
     for line in stale { expect send(players[0], line).starts_with("Sorry: ") }
@@ -176,7 +176,7 @@ fn told_to_others(size: PlayerCount, secrets: Secrets, mishaps: [Mishap; 12]) ->
     told += snoop(ann)
     for player in players[2..] { told += choose(player, step) }
     if mishaps[step] is :ann_runs_out_of_time {
-      told += run_out_of_time(ann)
+      told += run_out_of_time(ann, anns_line)
     } else {
       told += choose(ann, step)
     }
