@@ -696,3 +696,68 @@ test "a step that everyone misses neither adds to the count nor starts it afresh
   expect party.time_out([]) == []
   expect party.time_out([ann]) == [bob]
 }
+
+// Starts a game in which the first round's track is built, and betting on cork is open. Each player
+// holds their piece in `spares`.
+fn party_with_track(track: [Piece], spares: [Piece]) -> Party {
+  // Everyone takes the first piece of each pack, and the packs move on a seat.
+  drafted = track + spares
+  var deck = Piece.all.filter(piece => not drafted.has(piece))
+  for pack in 0..3 {
+    for pick in 0..5 {
+      deck.insert(6 * pack + pick, drafted[3 * pick + (pack + pick) % 3])
+    }
+  }
+
+  var party = party_of(3), mail = List<Notice>()
+  party.begin_step(edit mail, built_track(List.filled(3, deck), none))
+  party
+}
+
+fn ready_to_bet() -> Party {
+  party_with_track(
+    [
+      :whisk,
+      :spoon,
+      :tray,
+      :foil,
+      :tin,
+      :jelly,
+      :hose,
+      :icing,
+      :toaster,
+      :ladle,
+      :spatula,
+      :grater,
+    ],
+    [:wok, :bagel, :sink],
+  )
+}
+
+fn Party.screen(self, client: Size) -> Text {
+  var mail = List<Notice>()
+  @look(edit mail, ClientId(client))
+  told_to(mail, client)
+}
+
+// Has a player who has gone take their seat again, and returns what they're told.
+fn Party.come_back(edit self, seat: Size) -> Text {
+  var mail = List<Notice>()
+  _ = @rejoin(edit mail, ClientId(seat), @seats[seat].person().key)
+  told_to(mail, seat)
+}
+
+test "a player who rejoins during betting is shown their spare piece, and nobody else is" {
+  var party = ready_to_bet(), mail = List<Notice>()
+  party.leave(edit mail, ClientId(bob))
+  for told in [party.come_back(bob), party.screen(bob)] {
+    expect told.contains("Your hand: bagel.\n") and told.ends_with("or pass cork\n")
+  }
+
+  party.play(edit mail, ClientId(bob), :pass(:cork))
+  while party.game().phase is not :drafting {
+    expect party.screen(bob).contains("Your hand: bagel.\n")
+    expect not party.screen(ann).contains("bagel")
+    party.advance(edit mail)
+  }
+}
