@@ -761,3 +761,32 @@ test "a player who rejoins during betting is shown their spare piece, and nobody
     party.advance(edit mail)
   }
 }
+
+fn pieces_named(text: Str) -> Set<Piece> {
+  spaced = text.replace(",", " ").replace(".", " ")
+  words = Set.of(spaced.words().list())
+  Set.of(Piece.all.filter(piece => words.has(piece.name) or text.contains(piece.title)))
+}
+
+test "at every step, look and rejoin name just the pieces that the player holds or can see" (
+  size: PlayerCount,
+  seed: u32,
+) with Random = FakeRandom { seed } {
+  var party = party_of(size), mail = List<Notice>()
+  party.start(edit mail, ClientId(ann))
+  seat = seed % size
+  while party.game().view(seat).round == 0 {
+    if party.game().awaits(seat) and Random.below(2) == 0 { party.make_any_move(edit mail, seat) }
+
+    view = party.game().view(seat)
+    on_offer = if party.game().awaits(seat) { view.pack } else { [] }
+    seen = Set.of(view.hand + on_offer + view.track.filter_map(slot => slot.piece))
+    _ = tasks.sleep(1s)
+    for told in [party.screen(seat), party.come_back(seat)] {
+      expect pieces_named(told) == seen
+      expect told.trim().cut_last('\n').1?.starts_with("Your move: ") == party.game().awaits(seat)
+    }
+
+    party.advance(edit mail)
+  }
+}
