@@ -25,6 +25,8 @@ None.
 14. Nobody but me can give my chips away.
 15. Someone who stops moving makes me wait out two steps of a game at most, unless they rejoin.
     Nobody loses their seat by running out of time unless they kept a person waiting twice.
+16. `look` and `rejoin` show all that I hold, and give away nothing of a piece that's still face down
+    to me.
 
 Rules 4 to 9 and 14 protect a computer player as they do a person.
 

@@ -18,7 +18,7 @@ pub fn news(view: View, names: [Text]) -> Text {
     :drafting if view.hand.is_empty() => {
       "\n=== {round_title(view, names)} ===\n{chips(view, names)}{draft(view)}"
     }
-    :drafting => "\n{draft(view)}"
+    :drafting => "\n{hand(view)}{draft(view)}"
     :building => "\n{build(view)}"
     :betting(:cork) => {
       own = cards.list(view.track.filter_map(slot => slot.piece))
@@ -45,12 +45,13 @@ pub fn overview(view: View, names: [Text], awaited: [Text]) -> Text {
   }
 
   if view.sealed_bet is some(bet) { text.add("Your sealed bet: {wager(view, bet)}.\n") }
+  text.add(hand(view))
   if view.is_awaited[view.seat] {
     if view.phase is :betting(marble) { return text + ask_for_bet(view, marble) }
     return text + if view.phase is :drafting { draft(view) } else { build(view) }
   }
 
-  if awaited.is_empty() { text } else { "{text}{hand(view)}Waiting for {awaited.join(", ")}.\n" }
+  if awaited.is_empty() { text } else { "{text}Waiting for {awaited.join(", ")}.\n" }
 }
 
 pub fn confirmation(move: Move) -> Text {
@@ -115,7 +116,7 @@ fn gaps(view: View) -> List<Int> {
 
 fn draft(view: View) -> Text {
   numbers = gaps(view).map(number => "{number}").join(", ")
-  "{hand(view)}You will lay pieces {numbers} of {view.track.size}. This pack has:\n"
+  "You will lay pieces {numbers} of {view.track.size}. This pack has:\n"
     + "{cards.list(view.pack)}Your move: pick PIECE\n"
 }
 
