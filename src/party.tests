@@ -790,3 +790,46 @@ test "at every step, look and rejoin name just the pieces that the player holds 
     party.advance(edit mail)
   }
 }
+
+test "a player who rejoins during the reveal is told how each marble has fared so far" {
+  var party = ready_to_bet(), mail = List<Notice>()
+  party.advance_to(:rolling(0))
+  for marble in Marble.all {
+    expect party.screen(bob).contains("\n{marble.name} has speed 10 at height 25.\n")
+  }
+
+  party.leave(edit mail, ClientId(bob))
+  party.advance_to(:rolling(3))
+  told = party.come_back(bob)
+  expect told.contains("""
+    cork was too slow at piece 2, and stopped there.
+    glass has speed 14 at height 17.
+    steel has speed 17 at height 17.
+    """)
+  expect not told.contains("piece 6") and not told.contains("jelly") and not told.contains("<-")
+}
+
+test "a player who rejoins after the settlement is shown it" {
+  var party = ready_to_bet(), mail = List<Notice>()
+  party.play(edit mail, ClientId(ann), :bet(:cork, :piece(4), 10))
+  party.play(edit mail, ClientId(bob), :bet(:cork, :piece(3), 5))
+  party.leave(edit mail, ClientId(bob))
+  for at, marble in Marble.all {
+    party.advance_to(:betting(marble))
+    party.play(edit mail, ClientId(cleo), :bet(marble, :piece(6), Stake(8 + at)))
+  }
+
+  while party.game().phase is not :settled(_) { party.advance(edit mail) }
+  for told in [party.come_back(bob), party.screen(ann)] {
+    expect told.contains("""
+      ann bet 10 on cork to stop at piece 4, and gets nothing.
+      bob bet 5 on cork to stop at piece 3, and is paid 4.
+      cleo bet 8 on cork to stop at piece 6, and gets nothing.
+      cleo bet 9 on glass to stop at piece 6, and gets nothing.
+      cleo bet 10 on steel to stop at piece 6, and is paid 37.
+      The payouts shrank in proportion, because 45 was due and the pot held 42.
+      Staked 42, paid 41.
+      Chips: ann 50, bob 59, cleo 70. Carried-over pot: 1.
+      """)
+  }
+}
