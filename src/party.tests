@@ -833,3 +833,56 @@ test "a player who rejoins after the settlement is shown it" {
       """)
   }
 }
+
+// What a marble's line in the reveal of this piece says of where it now is.
+fn marble_after(line: Str, number: Size) -> Text {
+  match line.replace(",", "").words().list() {
+    [name, "speed", _, "->", speed, "height", height, _] => {
+      "{name} has speed {speed} at height {height}."
+    }
+    [name, "speed", _, "is", "TOO", why, ..] => {
+      "{name} was too {why.lower_ascii().trim_suffix(":")} at piece {number}, and stopped there."
+    }
+    else => panic("that isn't about a marble")
+  }
+}
+
+test "look and rejoin say just what a player who stayed has been told of the roll and the payouts" (
+  size: PlayerCount,
+  seed: u32,
+) with Random = FakeRandom { seed } {
+  var party = party_of(size), mail = List<Notice>()
+  party.start(edit mail, ClientId(ann))
+  for marble in Marble.all {
+    party.advance_to(:betting(marble))
+    for seat in 0..size {
+      spot = party.spot_near_stop(marble, 0)
+      bet: Move = :bet(marble, if Random.below(2) == 0 { spot } else { :mug }, 10)
+      party.play(edit mail, ClientId(seat), if Random.below(2) == 0 { bet } else { :pass(marble) })
+    }
+  }
+
+  var marbles = Marble.all.map(marble => "{marble.name} has speed 10 at height 25.")
+  while party.game().phase is :rolling(face_up) {
+    for at, marble in Marble.all {
+      for line in told_to(mail, ann).lines() {
+        if line.starts_with("  {marble.name} ") { marbles[at] = marble_after(line, face_up) }
+      }
+    }
+
+    for told in [party.screen(bob), party.come_back(bob)] {
+      about_marbles = told.lines().filter(line => {
+        not line.contains(" bets ") and Marble.all.any(marble => line.contains(marble.name))
+      })
+
+      expect about_marbles.join("\n") == marbles.join("\n")
+    }
+
+    mail.clear()
+    party.advance(edit mail)
+  }
+
+  settlement = told_to(mail, ann)
+  expect settlement.contains("Staked ")
+  expect party.screen(bob).contains(settlement) and party.come_back(bob).contains(settlement)
+}
