@@ -33,6 +33,7 @@ Rules 4 to 9 and 14 protect a computer player as they do a person.
 ## Other rules that a player would notice
 - Nobody waits for a player who has gone. They keep their chips, and can still win. If they rejoin,
   they see what they hold and have laid, but aren't told which pieces were chosen for them.
+- When `look` or `rejoin` shows a settlement, its chips are as they are now, after any later gift.
 - While betting is on, a pass or a bet on another marble is refused with the name of the open one,
   even if the player has already moved. A `place` that comes too late lays its piece at the player's
   next place, if they still hold it.

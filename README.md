@@ -22,6 +22,10 @@ Each player connects, as with `nc 127.0.0.1 9000`, and sits at the same table:
 When three to six are seated, anyone types `start`. From then on, the server says what to type.
 `look` shows all that you can see, `pieces` lists every piece, and `help` lists the commands.
 
+Each person is given a `rejoin TABLE KEY` line as a game starts, which takes their seat again if
+they leave or are cut off. `rejoin` and `look` both catch you up. They show your hand, how each
+marble has fared so far in the reveal, and then the settlement until the next round.
+
 To play alone, or with one friend, fill the seats with computer players:
 
     join oak ann

@@ -886,3 +886,11 @@ test "look and rejoin say just what a player who stayed has been told of the rol
   expect settlement.contains("Staked ")
   expect party.screen(bob).contains(settlement) and party.come_back(bob).contains(settlement)
 }
+
+test "a settlement that's shown again has the chips as they are, after any gift" {
+  var party = robo_and_dan_are_broke(), mail = List<Notice>()
+  while party.game().phase is not :settled(_) { party.advance(edit mail) }
+  party.give(edit mail, ClientId(bob), "dan", 2)
+  expect party.screen(ann).count("Chips: ") == 1
+  expect party.screen(ann).contains("Staked 0, paid 0.\nChips: ann 60, bob 58, robo 0, dan 2.")
+}

@@ -39,9 +39,17 @@ pub fn news(view: View, names: [Text]) -> Text {
 // Everything that a player can see, for one who has lost their place. `awaited` names those who
 // are there and have yet to move.
 pub fn overview(view: View, names: [Text], awaited: [Text]) -> Text {
+  if view.phase is :settled(_) {
+    return "{round_title(view, names)}{news(view, names)}{hand(view)}"
+  }
+
   var text = "{round_title(view, names)}\n{chips(view, names)}{track(view, names)}"
   for marble in Marble.all {
     if view.bank.bets.any(bet => bet.marble == marble) { text.add(bets_on(view, marble, names)) }
+  }
+
+  if view.phase is :rolling(face_up) {
+    for marble in Marble.all { text.add(whereabouts(view, face_up, marble)) }
   }
 
   if view.sealed_bet is some(bet) { text.add("Your sealed bet: {wager(view, bet)}.\n") }
@@ -149,6 +157,18 @@ fn bets_on(view: View, marble: Marble, names: [Text]) -> Text {
 fn roll_face_up(view: View, face_up: Size, marble: Marble) -> Run {
   shown = view.track[..face_up].map(slot => slot.piece else panic("it should be face up"))
   physics.roll(shown, marble)
+}
+
+// A player's own pieces further on are left out, since the marble has yet to reach them.
+fn whereabouts(view: View, face_up: Size, marble: Marble) -> Text {
+  run = roll_face_up(view, face_up, marble)
+  if run.failure is some(failure) {
+    why = if failure is :too_fast { "too fast" } else { "too slow" }
+    return "{marble.name} was {why} at piece {run.stop()}, and stopped there.\n"
+  }
+
+  now = run.entries[face_up]
+  "{marble.name} has speed {now.speed} at height {now.height}.\n"
 }
 
 // Once the bets are settled, this points to the marbles that lie at a place.
