@@ -870,3 +870,53 @@ test "at any pace, a player who is made to leave stays connected, and can rejoin
     expect send("bob", rejoin_line(told)).ends_with("Your move: pick PIECE\n")
   })
 }
+
+const shared_win = "Final chips: ann 60, bob 60, cleo 60.\n"
+  + "Game over: ann, bob, cleo share the win with 60 chips!\n"
+
+// The trio pass on every marble, and bob is cut off during the last reveal. Returns their lines for
+// rejoining, once the game is over.
+fn cut_bob_off_at_the_end() -> List<Text> {
+  lines = start_game().map(told => rejoin_line(told))
+  for next_round in 2..=4 {
+    for _ in 0..9 {
+      for name in trio { _ = send(name, answer(send(name, "look\n"))) }
+    }
+
+    for marble in Marble.all {
+      for name in trio { _ = send(name, "pass {marble.name}\n") }
+    }
+
+    if next_round <= 3 { _ = time_until("=== Round {next_round} of 3 ===") }
+  }
+
+  close("bob")
+  _ = time_until("Game over")
+  for name in trio { _ = receive(name) }
+  lines
+}
+
+test "a player who was cut off in the last reveal can learn that they won" with scenarios {
+  with_server(() => {
+    lines = cut_bob_off_at_the_end()
+    told = send("bob", lines[1])
+    expect told.contains("Staked 0, paid 0.\n")
+    expect told.ends_with("{shared_win}Your seat was given up. To sit down, type join oak NAME.\n")
+    expect send("bob", "look\n") == "Sorry: you aren't at a table. Type join TABLE NAME.\n"
+    expect receive("ann") == "" and receive("cleo") == ""
+
+    screen = send("ann", "look\n")
+    expect screen.ends_with("{shared_win}At the table: ann, cleo. {too_few}")
+    expect send("new", lines[2]).ends_with("cleo is back.\n{screen}")
+
+    wrong_key = "Sorry: no seat at that table has that key.\n"
+    expect send("bob", "rejoin oak {"0".repeat(32)}\n") == wrong_key
+    if each("another game", "cleared") == "another game" {
+      expect send("ann", "bot robo\nstart\n").ends_with("Your move: pick PIECE\n")
+    } else {
+      for name in ["ann", "new"] { _ = send(name, "leave\n") }
+    }
+
+    expect send("bob", lines[1]) == wrong_key
+  })
+}
