@@ -205,3 +205,45 @@ test "until the reveal, everyone else is told the same whichever pieces bob keep
   expect worlds[0].contains("The marbles leave the chute") and not worlds[0].contains("Piece 1, ")
   expect worlds[0] == worlds[1]
 }
+
+type Who = Int where 0 <= it < 3
+type Act = join(Who) | leave(Who) | start(Who) | play_to_end
+
+// The final chips and the winners, if the text has them.
+fn result_in(text: Str) -> Text? { Text((try text.cut_text("Final chips: ").1).cut('!').0) }
+
+test "a game's result is kept for its players, until its table starts another or is cleared" (
+  acts: List<Act>,
+) with Random = FakeRandom {}, Shared = kitchen.new(Pace { move_time: 1ms, reveal_time: 0s }) {
+  players = start_game(3)
+  var lines = players.map(player => rejoin_line(receive(player))), old_lines = Set<Text>()
+  var result: Text? = none
+  for act in acts {
+    match act {
+      :join(who) => handle_line(players[who], "join oak {names[who]}")
+      :leave(who) => handle_line(players[who], "leave")
+      :start(who) => {
+        for line in ["bot robo", "start"] { handle_line(players[who], line) }
+      }
+      :play_to_end => _ = tasks.within(11s, kitchen.keep_time)
+    }
+
+    told = players.map(player => receive(player))
+    openings = told.filter(text => text.contains(" starts the game."))
+    if not openings.is_empty() {
+      old_lines.extend(lines)
+      lines = openings.map(text => rejoin_line(text))
+      result = none
+    }
+
+    if act is :play_to_end { result = result_in(told.join("")) else result }
+    screens = players.map(player => send(player, "look")).filter(text => not text.contains("Sorry"))
+    if screens.is_empty() { result = none }
+
+    for screen in screens { expect result_in(screen) == result }
+    for line in lines + old_lines.keys() {
+      reply = imagine(() => send(connect(), line))
+      expect result_in(reply) == if lines.has(line) { result } else { none }
+    }
+  }
+}
