@@ -47,6 +47,7 @@ Rules 4 to 9 and 14 protect a computer player as they do a person.
 - If nobody was paid anything, a stake goes back to whoever made it, even if the chips were a gift.
 - The last pot is shared out straight after the last settlement, with no pause. A game that's
   dropped or called off has no shares and no winner.
+- Someone who joins a table after a game can `look` at its result too.
 - Players with equal chips share the win. After a game, those still there can start another.
 - Anyone who knows a table's name can join it, except during a game. A name has 1 to 16 letters,
   digits or hyphens. Case doesn't matter in anything that's typed.

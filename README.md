@@ -26,6 +26,11 @@ Each person is given a `rejoin TABLE KEY` line as a game starts, which takes the
 they leave or are cut off. `rejoin` and `look` both catch you up. They show your hand, how each
 marble has fared so far in the reveal, and then the settlement until the next round.
 
+After a game, `look` shows its last settlement, the final chips and the winners, until that table
+starts another game or is cleared, which happens when its last person leaves. So does `rejoin`, with
+any key from that game. If that seat was given up, `rejoin` takes none, and you have to `join`. A
+game that was called off has no result.
+
 To play alone, or with one friend, fill the seats with computer players:
 
     join oak ann

@@ -131,6 +131,9 @@ fn Kitchen.longest_deserted(self) -> Name {
 pub fn Kitchen.rejoin(edit self, edit tx: Tx, client: ClientId, table_name: Name, key: Str) {
   if @clients.at(client).table_name is not none { fail Refusal.already_seated }
   if not @parties.has(table_name) { fail party.Refusal.wrong_key }
+  if @parties.at(table_name).news_for_former_player(key) is some(news) {
+    return @tell(edit tx, client, news)
+  }
 
   var displaced: ClientId? = none
   @change_party(edit tx, table_name, (party, mail) => {

@@ -79,12 +79,16 @@ fn Seat.person(self) -> edit Person {
 // At `deadline`, the game moves on by itself, or ends if nobody is there.
 data Contest { game: Game, deadline: MonotonicTime }
 
+// How the table's last game ended, and the keys of the people who played in it.
+data Ending { text: Text, keys: List<Text> }
+
 pub type Party {
   table_name: Name,
   pace: Pace,
   joins: Bucket,
   seats: List<Seat> = [],
   contest: Contest? = none,
+  ending: Ending? = none,
 }
   claim @seats.size <= game.max_players
   claim if @contest is some(contest) {
@@ -145,6 +149,10 @@ fn Party.seat_of(self, client: ClientId) -> Size {
   claim result < @seats.size and @seats[result].client() == client
 
   @seats.find_where(seat => seat.client() == client) else panic("the client isn't at this table")
+}
+
+fn Party.seat_with_key(self, key: Str) -> Size? {
+  @seats.find_where(seat => seat.key() is some(own) and sha256.constant_time_eq(own, key))
 }
 
 fn Party.tell_each(self, edit mail: List<Notice>, text_for: fn(Size) -> Text) {
@@ -263,8 +271,7 @@ pub fn Party.rejoin(edit self, edit mail: List<Notice>, client: ClientId, key: S
   claim if succeeds { not is_held_up(self) }
   claim waits_for_others(old self, self, client)
 
-  at = @seats.find_where(seat => seat.key() is some(own) and sha256.constant_time_eq(own, key))
-    else fail Refusal.wrong_key
+  at = @seat_with_key(key) else fail Refusal.wrong_key
   count_arrival(edit @seats[at].person().rejoins)
 
   if @is_deserted() { @set_deadline(@pace.time_for(@game().phase)) }
@@ -279,6 +286,14 @@ pub fn Party.rejoin(edit self, edit mail: List<Notice>, client: ClientId, key: S
   // If the game was deserted, this player may have moved already, and has nobody to wait for.
   if @contest is not none { @advance_if_all_moved(edit mail) }
   displaced
+}
+
+// What to tell someone whose key is from the last game, if their seat has been given up.
+pub fn Party.news_for_former_player(self, key: Str) -> Text? {
+  ending = try @ending
+  if not ending.keys.any(own => sha256.constant_time_eq(own, key)) { return none }
+  if @seat_with_key(key) is not none { return none }
+  "{ending.text}Your seat was given up. To sit down, type join {@table_name} NAME.\n"
 }
 
 fn Party.set_deadline(edit self, from_now: Duration) {
@@ -304,6 +319,8 @@ pub fn Party.look(self, edit mail: List<Notice>, client: ClientId) {
 
   text = if @contest is some(contest) {
     story.overview(contest.game.view(@seat_of(client)), @names(), @awaited_names())
+  } else if @ending is some(ending) {
+    ending.text + @roll_call()
   } else {
     @roll_call()
   }
@@ -333,6 +350,7 @@ pub fn Party.start(edit self, edit mail: List<Notice>, client: ClientId) {
   if @contest is not none { fail Refusal.game_under_way }
   size = PlayerCount.of(@seats.size) else fail Refusal.too_few_players
 
+  @ending = none
   for edit seat in @seats {
     if edit seat.occupant is :person(person) { person.has_stalled = false }
   }
@@ -587,8 +605,12 @@ fn Party.begin_step(edit self, edit mail: List<Notice>, take next: Game) {
 fn Party.finish_game(edit self, edit mail: List<Notice>, take last: Game) {
   proved require last.size == @seats.size and last.is_last_settlement() and has_anyone(self)
 
+  settled = last.view(0)
   @end_step(edit mail, edit last)
   @tell_news(edit mail, last)
+
+  keys = @seats.filter_map(seat => seat.key().map(key => Text(key)))
+  @ending = Ending { text: story.ending(settled, last.view(0), @names()), keys }
   @end_game(edit mail)
 }
 

@@ -894,3 +894,28 @@ test "a settlement that's shown again has the chips as they are, after any gift"
   expect party.screen(ann).count("Chips: ") == 1
   expect party.screen(ann).contains("Staked 0, paid 0.\nChips: ann 60, bob 58, robo 0, dan 2.")
 }
+
+test "the last settlement and the result are shown again as they were told, whoever has come since" {
+  var party = party_of(3), mail = List<Notice>()
+  party.play_busy_game(edit mail)
+  ending = party.screen(bob).trim_prefix("The last game ended like this:")
+  expect ending.contains("Staked 50, paid 10.") and told_to(mail, bob).ends_with(ending)
+
+  key = party.seats[ann].person().key
+  party.leave(edit mail, ClientId(ann))
+  party.join(edit mail, ClientId(dan), "ann")
+  result = "Final chips: ann 63, bob 57, cleo 60.\nGame over: ann wins with 63 chips!\n"
+  expect party.screen(dan).contains(result)
+  expect party.news_for_former_player(key)?.contains(result) == true
+}
+
+test "a game that's called off has no result, and doesn't bring back the one before" {
+  var party = party_of(3), mail = List<Notice>()
+  if each(false, true) { party.play_busy_game(edit mail) }
+  party.start(edit mail, ClientId(ann))
+  key = party.seats[bob].person().key
+  party.leave(edit mail, ClientId(bob))
+  party.call_off(edit mail)
+  expect party.screen(ann) == party.roll_call()
+  expect party.news_for_former_player(key) is none
+}

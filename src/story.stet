@@ -62,6 +62,12 @@ pub fn overview(view: View, names: [Text], awaited: [Text]) -> Text {
   if awaited.is_empty() { text } else { "{text}Waiting for {awaited.join(", ")}.\n" }
 }
 
+// How a game ended, from its last settlement on. Nothing is face down by then, so it's the same for
+// every seat.
+pub fn ending(settled: View, over: View, names: [Text]) -> Text {
+  "The last game ended like this:{news(settled, names)}{news(over, names)}"
+}
+
 pub fn confirmation(move: Move) -> Text {
   match move {
     :pick(piece) => "You take the {piece.title}."
