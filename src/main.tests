@@ -920,3 +920,27 @@ test "a player who was cut off in the last reveal can learn that they won" with 
     expect send("bob", lines[1]) == wrong_key
   })
 }
+
+const table_closed = "Sorry: a game is under way at that table. "
+  + "If you have a seat there, type rejoin TABLE KEY. Otherwise, choose another table.\n"
+
+test "during a game, look and leave show a player their own key, and join says to use it"
+    with scenarios {
+  with_server(() => {
+    (opening, bobs_opening) = start_game_with_robo()
+    (own, bobs) = (rejoin_line(opening), rejoin_line(bobs_opening))
+    screen = send("ann", "look\n")
+    expect screen.contains(own) and screen.ends_with("Your move: pick PIECE\n")
+    bobs_screen = send("bob", "look\n")
+    expect bobs_screen.contains(bobs) and not bobs_screen.contains(own)
+
+    expect send("ann", "leave\n") == "To come back, type: {own}You leave the table.\n"
+    expect receive("bob") == "ann has gone, and the game carries on.\n"
+    expect send("ann", "join oak ann\n") == table_closed
+    expect send("ann", own) == "ann is back.\n{screen}"
+
+    _ = play_to_end(["ann", "bob"])
+    expect not send("ann", "look\n").contains("rejoin")
+    expect send("ann", "leave\n") == "You leave the table.\n"
+  })
+}
