@@ -247,3 +247,46 @@ test "a game's result is kept for its players, until its table starts another or
     }
   }
 }
+
+type Deed = join(Who) | leave(Who) | rejoin(Who) | start(Who) | move(Who) | time_out | play_to_end
+
+fn keys_in(text: Str) -> List<Text> {
+  text.words().filter(word => word.size == 32).map(word => Text(word))
+}
+
+test "whoever looks at a game or leaves it is given their own key, and never anyone else's" (
+  deeds: List<Deed>,
+) with Random = FakeRandom {}, Shared = kitchen.new(Pace { move_time: 100ms, reveal_time: 0s }) {
+  players = start_game(3)
+  var keys = players.map(player => keys_in(receive(player)))
+  for deed in deeds {
+    before = players.map(player => send(player, "look"))
+    match deed {
+      :join(who) => handle_line(players[who], "join oak {names[who]}")
+      :leave(who) => handle_line(players[who], "leave")
+      :rejoin(who) => handle_line(players[who], "rejoin oak {keys[who][0]}")
+      :start(who) => {
+        for line in ["bot robo", "start"] { handle_line(players[who], line) }
+      }
+      :move(who) => handle_line(players[who], legal_moves(before[who]).first() else "")
+      :time_out => _ = tasks.within(150ms, kitchen.keep_time)
+      :play_to_end => _ = tasks.within(20s, kitchen.keep_time)
+    }
+
+    for who, player in players {
+      (told, screen) = (receive(player), send(player, "look"))
+      if told.contains(" starts the game.") { keys[who] = keys_in(told) }
+      (was_playing, is_playing) = (before[who].contains("Round "), screen.contains("Round "))
+      has_left = screen.contains("you aren't at a table")
+      expect keys_in(screen) == if is_playing { keys[who] } else { [] }
+      expect keys_in(told)
+        == if (was_playing and has_left) or (is_playing and not was_playing) {
+          keys[who]
+        } else {
+          []
+        }
+    }
+
+    expect Set.of(keys).size == 3
+  }
+}
