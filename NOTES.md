@@ -27,6 +27,7 @@ None.
     Nobody loses their seat by running out of time unless they kept a person waiting twice.
 16. `look` and `rejoin` show all that I hold, and give away nothing of a piece that's still face down
     to me.
+17. My key is told to nobody but me.
 
 Rules 4 to 9 and 14 protect a computer player as they do a person.
 

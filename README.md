@@ -23,8 +23,10 @@ When three to six are seated, anyone types `start`. From then on, the server say
 `look` shows all that you can see, `pieces` lists every piece, and `help` lists the commands.
 
 Each person is given a `rejoin TABLE KEY` line as a game starts, which takes their seat again if
-they leave or are cut off. `rejoin` and `look` both catch you up. They show your hand, how each
-marble has fared so far in the reveal, and then the settlement until the next round.
+they leave or are cut off. During a game, `look` and `leave` show that line again.
+
+`rejoin` and `look` both catch you up. They show your hand, how each marble has fared so far in the
+reveal, and then the settlement until the next round.
 
 After a game, `look` shows its last settlement, the final chips and the winners, until that table
 starts another game or is cleared, which happens when its last person leaves. So does `rejoin`, with

@@ -164,7 +164,7 @@ test "a game needs three players, and then its table is closed to others" with s
     sit(["cleo"])
     expect send("cleo", "start\n").starts_with("cleo starts the game. You have 90s for each")
     expect send("cleo", "start\n") == "Sorry: a game is under way at that table.\n"
-    expect send("dan", "join oak dan\n").ends_with("Sorry: a game is under way at that table.\n")
+    expect send("dan", "join oak dan\n").ends_with(table_closed)
   })
 }
 
@@ -277,7 +277,7 @@ test "a player who is cut off gets their seat back with their key, and only with
       expect send("new", line) == "Sorry: no seat at that table has that key.\n"
     }
 
-    expect send("new", "join oak bob\n") == "Sorry: a game is under way at that table.\n"
+    expect send("new", "join oak bob\n") == table_closed
     expect send("new", rejoin_line(told[1])) == "bob is back.\n{before}"
     expect receive("ann") == "bob has gone, and the game carries on.\nbob is back.\n"
     expect send("ann", rejoin_line(told[1])).starts_with("Sorry: you're already at a table.")

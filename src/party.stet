@@ -45,6 +45,7 @@ pub type Refusal =
   | not_a_computer
   | too_few_players
   | game_under_way
+  | table_closed
   | no_game
   | wrong_key
   | too_soon
@@ -165,6 +166,8 @@ fn Party.tell_all(self, edit mail: List<Notice>, text: Str) { @tell_each(edit ma
 
 fn Party.rejoin_line(self, at: Size) -> Text { "rejoin {@table_name} {@seats[at].person().key}\n" }
 
+fn Party.key_reminder(self, at: Size) -> Text { "If you're cut off, type: {@rejoin_line(at)}" }
+
 fn Party.roll_call(self) -> Text {
   advice = if @seats.size < game.min_players {
     "A game needs {game.min_players} players. Type bot NAME to add a computer player."
@@ -188,7 +191,7 @@ pub fn Party.join(edit self, edit mail: List<Notice>, client: ClientId, name: Na
 
   claim if fails { identical(@seats, old @seats) }
 
-  if @contest is not none { fail Refusal.game_under_way }
+  if @contest is not none { fail Refusal.table_closed }
   giving_way = @seat_to_give_up()
   @admit(name)
 
@@ -258,7 +261,8 @@ pub fn Party.leave(edit self, edit mail: List<Notice>, client: ClientId) {
 }
 
 fn Party.vacate(edit self, edit mail: List<Notice>, at: Size) {
-  @seats[at].person().client = none
+  client = @seats[at].person().client.take() else panic("nobody is in that seat")
+  mail.push(Notice { to: client, text: "To come back, type: {@rejoin_line(at)}" })
   @tell_all(edit mail, "{@seats[at].name} has gone, and the game carries on.\n")
 }
 
@@ -305,7 +309,8 @@ fn Party.set_deadline(edit self, from_now: Duration) {
 }
 
 pub fn Party.look(self, edit mail: List<Notice>, client: ClientId) {
-  // It only tells the client, and only what's in the view from their seat and who is waited for.
+  // It only tells the client, and only their own key, what's in the view from their seat and who is
+  // waited for.
   claim mail.size == (old mail).size + 1
     and mail[..mail.size - 1] == old mail
     and mail[mail.size - 1].to == client
@@ -313,12 +318,13 @@ pub fn Party.look(self, edit mail: List<Notice>, client: ClientId) {
     any at, seat in @seats {
       seat.client() == client
         and mail[mail.size - 1].text
-          == story.overview(contest.game.view(at), @names(), @awaited_names())
+          == @key_reminder(at) + story.overview(contest.game.view(at), @names(), @awaited_names())
     }
   }
 
   text = if @contest is some(contest) {
-    story.overview(contest.game.view(@seat_of(client)), @names(), @awaited_names())
+    at = @seat_of(client)
+    @key_reminder(at) + story.overview(contest.game.view(at), @names(), @awaited_names())
   } else if @ending is some(ending) {
     ending.text + @roll_call()
   } else {
@@ -358,7 +364,7 @@ pub fn Party.start(edit self, edit mail: List<Notice>, client: ClientId) {
   starter = @seats[@seat_of(client)].name
   @tell_all(edit mail, "{starter} starts the game. You have {@pace.move_time} for each move.\n")
   @tell_all(edit mail, story.last_pot_rule)
-  @tell_each(edit mail, at => "If you're cut off, type: {@rejoin_line(at)}")
+  @tell_each(edit mail, at => @key_reminder(at))
   @begin_step(edit mail, Game(size, List.filled_by(size, _ => shuffled_deck())))
 }
 
@@ -498,7 +504,7 @@ fn Party.count_stalls(edit self, edit mail: List<Notice>) -> List<ClientId> {
     if not @game().awaits(at) { continue }
     if @seats[at].person().has_stalled {
       why = "You leave the table, because you've twice kept others waiting until your time ran out."
-      mail.push(Notice { to: client, text: "{why}\nTo come back, type: {@rejoin_line(at)}" })
+      mail.push(Notice { to: client, text: "{why}\n" })
       @vacate(edit mail, at)
       removed.push(client)
     } else {

@@ -13,6 +13,9 @@ import ./pieces { Piece }
 const max_line_size = 256
 const welcome = "Welcome to Kitchen Marble Run! Type join TABLE NAME to sit down, or help.\n"
 
+const how_to_get_in =
+  "If you have a seat there, type rejoin TABLE KEY. Otherwise, choose another table."
+
 pub const options: listener.Options = listener.Options {
   max_connections: kitchen.max_clients,
   idle_timeout: 30m,
@@ -106,13 +109,14 @@ table explain_kitchen(refusal: kitchen.Refusal) -> Str {
   :already_seated => "you're already at a table. Type leave first."
 }
 
-table explain_party(refusal: party.Refusal) -> Str {
+table explain_party(refusal: party.Refusal) -> Text {
   :table_full      => "that table is full."
   :name_taken      => "someone at that table has that name."
   :no_such_name    => "nobody at this table has that name."
   :not_a_computer  => "only a computer player can be dismissed."
   :too_few_players => "a game needs at least 3 players."
   :game_under_way  => "a game is under way at that table."
+  :table_closed    => "a game is under way at that table. {how_to_get_in}"
   :no_game         => "the game hasn't started."
   :wrong_key       => "no seat at that table has that key."
   :too_soon        => "there's been too much coming and going. Try again in a second."
