@@ -166,7 +166,8 @@ the limit of 10 on a stake or a gift from the code, so those numbers are only te
   bets, or on their pieces that the reveal hasn't reached.
 - Whether the rules refuse a move or a gift, and why, follows from that player's view alone.
 - The others are sent nothing about a move, except the news if it ends the step. That news, and
-  what `look` shows, is made from the reader's own view. `look` also names who is being waited for.
+  what `look` shows during a game, is made from the reader's own view. `look` also names who is
+  being waited for, and has a `rejoin` line. Whose key is in that line is only tested.
 - The news of a gift is made from the gift and the reader's own view. The others are sent nothing
   about one that's refused.
 - Each round is dealt from a deck of its own, which has every piece once.
@@ -183,6 +184,10 @@ the limit of 10 on a stake or a gift from the code, so those numbers are only te
   out at that deadline, and not before, is only tested.
 - No move, departure or return leaves the game waiting only for players who have gone, or ends a
   step in which someone else who is there has yet to move.
+- When time runs out, it counts against just the people who kept others waiting. They lose their
+  seats if it's the second time, and nobody else does. Their own move or rejoin, or a new game,
+  starts the count afresh, and nothing else changes it. What they're told, and that their connection
+  stays open and is then at no table, are only tested.
 - No game moves on while there's no person at its table. It can only be dropped or called off.
 
 **Computer players**
@@ -208,6 +213,8 @@ players, keeping time, wording a message, making a gift or choosing a computer p
   about leaving, rejoining and running out of time. src/talk.tests plays a round again with one
   player's secrets changed, and compares every byte that the others are sent.
 - That a player who ran out of time is told which piece was chosen, and that nobody else is.
+- That `look` and `rejoin` show a player's whole hand, the marbles so far and the settlement.
+- What a table keeps of a game's result, for how long, and who is shown it.
 - That everyone is told of a gift, and that its receiver is asked for their bet again.
 - That the shuffle is even, that a key is told only to its owner and lets them back in, and that two
   runs of the server share no key or deal.

@@ -110,6 +110,10 @@ pub type Party {
   // During a game, only `rejoin` puts anyone in a seat, and no key changes.
   claim every method except [rejoin] { keeps_seats(old self, self) }
 
+  // Only time running out counts against a player, and only their move or rejoin, or a new game,
+  // starts the count afresh.
+  claim every method except [keep_time, count_stalls, play, rejoin] { keeps_stalls(old self, self) }
+
   // Nothing that anyone does buys more time for a step, or takes any away.
   claim every method except [set_deadline, begin_step] { keeps_deadline(old self, self) }
 
@@ -274,6 +278,11 @@ pub fn Party.rejoin(edit self, edit mail: List<Notice>, client: ClientId, key: S
   claim if succeeds { is_taken_by_key(old self, self, client, key) }
   claim if succeeds { not is_held_up(self) }
   claim waits_for_others(old self, self, client)
+  claim if succeeds {
+    is_counted_afresh(old self, self, client)
+  } else {
+    keeps_stalls(old self, self)
+  }
 
   at = @seat_with_key(key) else fail Refusal.wrong_key
   count_arrival(edit @seats[at].person().rejoins)
@@ -294,6 +303,9 @@ pub fn Party.rejoin(edit self, edit mail: List<Notice>, client: ClientId, key: S
 
 // What to tell someone whose key is from the last game, if their seat has been given up.
 pub fn Party.news_for_former_player(self, key: Str) -> Text? {
+  claim (result is not none)
+    == (@ending is some(last) and last.keys.has(key) and not @seats.any(seat => seat.key() == key))
+
   ending = try @ending
   if not ending.keys.any(own => sha256.constant_time_eq(own, key)) { return none }
   if @seat_with_key(key) is not none { return none }
@@ -353,6 +365,10 @@ pub fn Party.start(edit self, edit mail: List<Notice>, client: ClientId) {
       and every at, deck in decks { shuffled_deck.calls[at].result == deck }
   }
 
+  claim if succeeds {
+    @ending is none and every seat in @seats { not has_stalled(seat) }
+  }
+
   if @contest is not none { fail Refusal.game_under_way }
   size = PlayerCount.of(@seats.size) else fail Refusal.too_few_players
 
@@ -396,6 +412,7 @@ pub fn Party.play(edit self, edit mail: List<Notice>, client: ClientId, move: Mo
 
   claim if succeeds { not is_held_up(self) }
   claim waits_for_others(old self, self, client)
+  claim if succeeds { is_counted_afresh(old self, self, client) } else { identical(self, old self) }
 
   seat = @seat_of(client)
   edit contest = @contest else fail Refusal.no_game
@@ -476,6 +493,20 @@ pub fn Party.keep_time(edit self, edit mail: List<Notice>) -> List<ClientId> {
     has_moved_on(old self, self) == (old self).is_due(now)
   }
 
+  // Time only counts against anyone as it runs out.
+  claim if not has_moved_on(old self, self) {
+    identical(self, old self)
+  } else if @contest is not none {
+    is_after_stalls(old self, self)
+  }
+
+  // Nobody loses their seat unless they've just kept a person waiting, and had done so before.
+  claim every at, seat in old @seats {
+    seat.client() is none
+      or (any kept in @seats { kept.client() == seat.client() })
+      or (has_stalled(seat) and keeps_others_waiting(old self, at))
+  }
+
   if not @is_due(Clock.monotonic()) { return [] }
   if @is_deserted() {
     @end_game(edit mail)
@@ -496,6 +527,9 @@ pub fn Party.keep_time(edit self, edit mail: List<Notice>) -> List<ClientId> {
 // Time has run out. If a person who is there has moved, those who haven't have kept them waiting,
 // and leave if it's the second time. Returns the clients who leave.
 fn Party.count_stalls(edit self, edit mail: List<Notice>) -> List<ClientId> {
+  proved require @contest is not none and has_anyone(self)
+  claim is_after_stalls(old self, self) and has_anyone(self) and identical(@contest, old @contest)
+
   var removed = List<ClientId>()
   if not @is_anyone_waiting() { return removed }
 

@@ -133,3 +133,40 @@ spec fn has_made_room(was: [Seat], kept: [Seat]) -> Bool {
       and identical(kept, was.without(at))
   }
 }
+
+spec fn has_stalled(seat: Seat) -> Bool { seat.occupant is :person(person) and person.has_stalled }
+
+// The person in this seat has yet to move, and another who is there has moved.
+spec fn keeps_others_waiting(party: Party, at: Int) -> Bool {
+  party.contest is some(contest)
+    and party.seats[at].client() is not none
+    and contest.game.awaits(at)
+    and any other, seat in party.seats {
+      seat.client() is not none and not contest.game.awaits(other)
+    }
+}
+
+// Time has run out. It counts against just those who kept others waiting, and they leave if it's
+// the second time.
+spec fn is_after_stalls(was: Party, now: Party) -> Bool {
+  now.seats.size == was.seats.size and every at, seat in was.seats {
+    is_late = keeps_others_waiting(was, at)
+    has_stalled(now.seats[at]) == (has_stalled(seat) or is_late)
+      and now.seats[at].client() == if is_late and has_stalled(seat) { none } else { seat.client() }
+  }
+}
+
+spec fn keeps_stalls(was: Party, now: Party) -> Bool {
+  if was.contest is not none and now.contest is not none {
+    now.seats.map(seat => has_stalled(seat)) == was.seats.map(seat => has_stalled(seat))
+  }
+}
+
+// The count has started afresh for a seat that `client` is in, and for no other.
+spec fn is_counted_afresh(was: Party, now: Party, client: ClientId) -> Bool {
+  now.seats.size == was.seats.size and any own, mine in now.seats {
+    mine.client() == client and every at, seat in now.seats {
+      has_stalled(seat) == (at != own and has_stalled(was.seats[at]))
+    }
+  }
+}
