@@ -1,7 +1,9 @@
 # Notes
 
 ## Open questions
-None.
+- Should a player who keeps nobody waiting be spared the limit on silence? They're never made to
+  leave for running out of time. But a game in which nobody moves takes about an hour at the usual
+  pace, and a connection that types nothing at all is still ended after 33 and a half minutes.
 
 ## What must always hold
 1. A marble never has more energy than its starting height gave it.
@@ -75,5 +77,4 @@ Rules 4 to 9 and 14 protect a computer player as they do a person.
 - It ends a connection that's silent for 30 minutes, sends a line of more than 256 bytes, falls more
   than 64 KB behind in reading, or holds up a write for a minute.
 - During a game, a player may be silent for longer, by the time for two moves and a whole reveal.
-  One who is made to leave keeps that longer limit while they're at no table. A player who keeps
-  nobody waiting is never made to leave, but their connection still ends if they're silent so long.
+  One who is made to leave keeps that longer limit while they're at no table.

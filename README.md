@@ -226,7 +226,8 @@ players, keeping time, wording a message, making a gift or choosing a computer p
 - That their thinking doesn't hold up other tables. test/computers.py times `look` while 200 games
   with five of them are played, and while nearly 5,000 keep running out of time.
 - Joining tables, players who move at once or are cut off, and the limits in NOTES.md.
-  test/crowd.py tries every command on a built server that's at its limits.
+  test/crowd.py tries every command on a built server that's at its limits. In
+  test/walkaways.py, over 4,000 players are made to leave at once, and come back for the result.
 
 ## What's checked at run time
 
