@@ -675,6 +675,15 @@ test "the count lasts from one round to the next, and a gift doesn't change it" 
   expect party.time_out([ann]) == [bob, cleo]
 }
 
+test "each game starts the count afresh" {
+  var party = game_with_robo(2), mail = List<Notice>()
+  expect party.time_out([ann]) == []
+  while party.contest is not none { expect party.time_out([]) == [] }
+  party.start(edit mail, ClientId(ann))
+  expect party.time_out([ann]) == []
+  expect party.time_out([ann]) == [bob]
+}
+
 test "if no person ever moves, all keep their seats to the game's end" {
   var party = each(solo_game(), game_with_robo(2))
   before = party.names()
