@@ -187,6 +187,32 @@ fn build_track() {
   }
 }
 
+test "a move that the rules refuse is explained" with scenarios {
+  with_server(() => {
+    (opening, bobs_opening) = start_game_with_robo()
+    expect send("ann", "place wok\n")
+      == "Sorry: it isn't the time for that. Type look to see what's next.\n"
+    expect send("ann", answer(bobs_opening)) == "Sorry: that piece isn't in this pack.\n"
+    expect send("ann", answer(opening)).starts_with("You take the ")
+    expect send("ann", answer(opening))
+      == "Sorry: you've made your move, and have to wait for the others.\n"
+
+    _ = send("bob", answer(bobs_opening))
+    for _ in 0..4 {
+      for name in ["ann", "bob"] { _ = send(name, answer(send(name, "look\n"))) }
+    }
+
+    expect send("ann", answer(send("bob", "look\n")))
+      .ends_with("Sorry: that piece isn't in your hand.\n")
+    for _ in 0..4 {
+      for name in ["ann", "bob"] { _ = send(name, answer(send(name, "look\n"))) }
+    }
+
+    expect send("ann", "bet cork 13 1\n")
+      .ends_with("Sorry: the track has no piece with that number.\n")
+  })
+}
+
 // The last thing that the prompt for a bet offers.
 fn pass_line(name: Str) -> Text {
   _ = receive(name)
@@ -232,6 +258,25 @@ test "a player who stalls is only waited for until time is up" with scenarios {
     wait(2s)
     expect receive("ann").starts_with("Time's up for cleo.\n")
     expect receive("cleo").contains("Your hand: ")
+  })
+}
+
+test "a place that comes too late lays its piece at the player's next place" with scenarios {
+  with_server(() => {
+    sit(["ann"])
+    seat_computers(["robo", "tin"])
+    var told = send("ann", "start\n")
+    for _ in 0..5 { told = send("ann", answer(told)) }
+    expect told.contains("Choose piece 1 of 12")
+
+    wait(91s)
+    told = receive("ann")
+    expect told.contains(" is laid face down for you, as piece 1.\n")
+    line = answer(told)
+    piece = Piece.from_name(line.trim().trim_prefix("place ")) else panic("no piece was named")
+    expect send("ann", line)
+      .starts_with("You lay the {piece.title} face down.\n\nChoose piece 7 of 12")
+    expect send("ann", "look\n").contains("    4  ann   {piece.title}\n")
   })
 }
 
@@ -281,6 +326,18 @@ test "a player who is cut off gets their seat back with their key, and only with
     expect send("new", rejoin_line(told[1])) == "bob is back.\n{before}"
     expect receive("ann") == "bob has gone, and the game carries on.\nbob is back.\n"
     expect send("ann", rejoin_line(told[1])).starts_with("Sorry: you're already at a table.")
+  })
+}
+
+test "a player who quits is given no key, and can rejoin in capitals" with scenarios {
+  with_server(() => {
+    (_, bobs_opening) = start_game_with_robo()
+    reply = write_bytes("bob", "quit\n", 1s)
+    expect reply.bytes() == "Goodbye.\n" and reply.is_closed()
+    expect receive("ann") == "bob has gone, and the game carries on.\n"
+
+    _ = receive("new")
+    expect send("new", rejoin_line(bobs_opening).upper_ascii()).starts_with("bob is back.\n")
   })
 }
 
@@ -728,9 +785,11 @@ fn whole_track() -> List<Piece> {
   })
 }
 
-// Plays up to the draft of round 3. cleo loses 10 on each marble, and the others pass.
-fn ruin_cleo() {
+// Plays up to the draft of round 3. cleo loses 10 on each marble, ann loses `anns_loss` in all, and
+// bob passes.
+fn ruin_cleo(anns_loss: Size = 0) {
   _ = start_game()
+  var to_lose: Int = anns_loss
   for next_round in [2, 3] {
     for _ in 0..9 {
       for name in trio { _ = send(name, answer(send(name, "look\n"))) }
@@ -740,7 +799,12 @@ fn ruin_cleo() {
     for marble in Marble.all {
       far_off = if physics.roll(track, marble).stop() < 7 { "mug" } else { "2" }
       _ = send("cleo", "bet {marble.name} {far_off} 10\n")
-      for name in trio[..2] { _ = send(name, "pass {marble.name}\n") }
+      _ = send("bob", "pass {marble.name}\n")
+
+      stake = min(10, to_lose)
+      to_lose -= stake
+      move = if stake == 0 { "pass {marble.name}" } else { "bet {marble.name} {far_off} {stake}" }
+      _ = send("ann", "{move}\n")
     }
 
     _ = time_until("=== Round {next_round} of 3 ===")
@@ -803,6 +867,23 @@ test "only the giver is told why a gift is refused, and they can still give" wit
   })
 }
 
+test "a player can't stake chips that they don't have, or give away those of a sealed bet"
+    with scenarios {
+  with_server(() => {
+    ruin_cleo(anns_loss: 54)
+    for _ in 0..9 {
+      for name in trio { _ = send(name, answer(send(name, "look\n"))) }
+    }
+
+    expect send("ann", "look\n").contains("Chips: ann 6, bob 60, cleo 0.")
+    expect send("ann", "bet cork 4 7\n") == "Sorry: you don't have that many chips.\n"
+    expect send("ann", "bet cork 4 5\n").starts_with("Your bet is sealed.")
+    expect send("ann", "give cleo 2\n")
+      == "Sorry: that would leave too few chips for your sealed bet.\n"
+    expect send("ann", "give cleo 1\n").starts_with("ann gives 1 chip to cleo.\n")
+  })
+}
+
 test "of two players who give to a third at once, exactly one parts with chips" with scenarios {
   with_server(() => {
     ruin_cleo()
@@ -848,6 +929,48 @@ test "a player who has walked away is waited for twice, and then leaves the tabl
     expect not rest.contains("Waiting for")
     expect rest.ends_with("At the table: ann, robo (computer). {too_few}")
     expect receive("bob") == ""
+  })
+}
+
+test "a player who is made to leave while betting is told nothing of the next step" with scenarios {
+  with_server(() => {
+    (_, bobs_opening) = start_game_with_robo()
+    for _ in 0..9 {
+      for name in ["ann", "bob"] { _ = send(name, answer(send(name, "look\n"))) }
+    }
+
+    _ = send("ann", "pass cork\n")
+    wait(91s)
+    _ = send("ann", "pass glass\n")
+    _ = receive("bob")
+    wait(91s)
+    expect receive("bob")
+      == "Time's up for bob.\n"
+        + "You leave the table, because you've twice kept others waiting until your time ran out.\n"
+        + "To come back, type: {rejoin_line(bobs_opening)}"
+
+    told = receive("ann")
+    expect told.contains(" on glass to stop at ") and told.ends_with("or pass steel\n")
+  })
+}
+
+test "a player who was made to leave can sit elsewhere, and has to get up to rejoin"
+    with scenarios {
+  with_server(() => {
+    (_, bobs_opening) = start_game_with_robo()
+    for _ in 0..2 {
+      _ = send("ann", answer(send("ann", "look\n")))
+      wait(91s)
+    }
+
+    expect send("bob", "join ash bob\n").ends_with("bob sits down. At the table: bob. {too_few}")
+    expect send("ann", answer(receive("ann"))).starts_with("You take the ")
+    expect receive("bob") == ""
+
+    rejoin = rejoin_line(bobs_opening)
+    expect send("bob", rejoin) == "Sorry: you're already at a table. Type leave first.\n"
+    expect send("bob", "leave\n") == "You leave the table.\n"
+    expect send("bob", rejoin).starts_with("bob is back.\n")
   })
 }
 
@@ -918,6 +1041,26 @@ test "a player who was cut off in the last reveal can learn that they won" with 
     }
 
     expect send("bob", lines[1]) == wrong_key
+  })
+}
+
+test "a player who leaves and joins again between games gets a new key, and the others keep theirs"
+    with scenarios {
+  with_server(() => {
+    (opening, bobs_opening) = start_game_with_robo()
+    old_line = rejoin_line(bobs_opening)
+    result = play_to_end(["ann", "bob"]).cut_text("Final chips: ").1?.cut('!').0
+      else panic("the game has no result")
+    expect send("bob", "leave\njoin oak bob\n").contains("bob sits down")
+
+    told = send("new", old_line)
+    expect told.contains(result) and told.contains("Your seat was given up.")
+    expect receive("bob") == ""
+    expect send("bob", "look\n").contains("At the table: ann, robo (computer), bob.")
+
+    expect rejoin_line(send("ann", "start\n")) == rejoin_line(opening)
+    expect rejoin_line(receive("bob")) != old_line
+    expect send("new", old_line) == "Sorry: no seat at that table has that key.\n"
   })
 }
 
