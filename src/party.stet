@@ -102,7 +102,7 @@ pub type Party {
   claim if @contest is some(contest) { awaits_no_computer(@seats, contest.game) }
 
   // No game moves on while there's no person at its table. Nor is one played to its end, since
-  // `end_step` requires a person too.
+  // `advance` requires a person too.
   claim every method {
     if not has_anyone(self) { is_paused(old self, self) }
   }
@@ -112,7 +112,9 @@ pub type Party {
 
   // Only time running out counts against a player, and only their move or rejoin, or a new game,
   // starts the count afresh.
-  claim every method except [keep_time, count_stalls, play, rejoin] { keeps_stalls(old self, self) }
+  claim every method except [keep_time, advance, count_stalls, forget_stalls, play, rejoin] {
+    keeps_stalls(old self, self)
+  }
 
   // Nothing that anyone does buys more time for a step, or takes any away.
   claim every method except [set_deadline, begin_step] { keeps_deadline(old self, self) }
@@ -373,9 +375,7 @@ pub fn Party.start(edit self, edit mail: List<Notice>, client: ClientId) {
   size = PlayerCount.of(@seats.size) else fail Refusal.too_few_players
 
   @ending = none
-  for edit seat in @seats {
-    if edit seat.occupant is :person(person) { person.has_stalled = false }
-  }
+  @forget_stalls()
 
   starter = @seats[@seat_of(client)].name
   @tell_all(edit mail, "{starter} starts the game. You have {@pace.move_time} for each move.\n")
@@ -480,7 +480,7 @@ fn Party.advance_if_all_moved(edit self, edit mail: List<Notice>) {
     mail == old mail
   }
 
-  if @game().takes_moves() and @awaited_names().is_empty() { @advance(edit mail) }
+  if @game().takes_moves() and @awaited_names().is_empty() { _ = @advance(edit mail) }
 }
 
 pub fn Party.is_due(self, now: MonotonicTime) -> Bool {
@@ -509,29 +509,23 @@ pub fn Party.keep_time(edit self, edit mail: List<Notice>) -> List<ClientId> {
 
   if not @is_due(Clock.monotonic()) { return [] }
   if @is_deserted() {
-    @end_game(edit mail)
+    @clear_game(edit mail)
     return []
   }
 
   late = @awaited_names()
   if not late.is_empty() { @tell_all(edit mail, "Time's up for {late.join(", ")}.\n") }
-
-  // Whoever has to leave is told of the piece that's chosen for them, but not of the next step.
-  var next = copy @game()
-  @end_step(edit mail, edit next)
-  removed = @count_stalls(edit mail)
-  @begin_step(edit mail, next)
-  removed
+  @advance(edit mail)
 }
 
-// Time has run out. If a person who is there has moved, those who haven't have kept them waiting,
-// and leave if it's the second time. Returns the clients who leave.
+// As a step ends, the people who haven't moved have kept others waiting, if a person who is there
+// has. They leave if it's the second time. Returns the clients who leave.
 fn Party.count_stalls(edit self, edit mail: List<Notice>) -> List<ClientId> {
   proved require @contest is not none and has_anyone(self)
   claim is_after_stalls(old self, self) and has_anyone(self) and identical(@contest, old @contest)
 
   var removed = List<ClientId>()
-  if not @is_anyone_waiting() { return removed }
+  if not @has_any_person_moved() { return removed }
 
   for at in 0..@seats.size {
     client = @seats[at].client() else continue
@@ -549,7 +543,9 @@ fn Party.count_stalls(edit self, edit mail: List<Notice>) -> List<ClientId> {
   removed
 }
 
-fn Party.is_anyone_waiting(self) -> Bool {
+// Only the people who are there count.
+fn Party.has_any_person_moved(self) -> Bool {
+  if not @game().takes_moves() { return false }
   for at, seat in @seats {
     if seat.client() is not none and not @game().awaits(at) { return true }
   }
@@ -557,22 +553,45 @@ fn Party.is_anyone_waiting(self) -> Bool {
   false
 }
 
-fn Party.advance(edit self, edit mail: List<Notice>) {
+fn Party.forget_stalls(edit self) {
+  for edit seat in @seats {
+    if edit seat.occupant is :person(person) { person.has_stalled = false }
+  }
+}
+
+// Every step ends here, whether everyone has moved or time has run out. Returns the clients who
+// were made to leave.
+fn Party.advance(edit self, edit mail: List<Notice>) -> List<ClientId> {
   proved require has_anyone(self)
   claim has_moved_on(old self, self) and not is_held_up(self)
+  claim if @contest is not none { is_after_stalls(old self, self) }
   claim (old mail).is_prefix_of(mail)
+
+  // If everyone has moved, it counts against nobody, and there's only the news to tell.
   claim if has_all_moves(old self) {
-    is_news(self, mail[(old mail).size..]) and identical(@seats, old @seats)
+    is_news(self, mail[(old mail).size..]) and identical(@seats, old @seats) and result.is_empty()
   }
 
   var next = copy @game()
-  @end_step(edit mail, edit next)
-  @begin_step(edit mail, next)
+  @carry_out_moves(edit mail, edit next)
+
+  // Whoever has to leave has been told of the piece that was chosen for them, and isn't told more.
+  removed = @count_stalls(edit mail)
+
+  if next.is_last_settlement() {
+    @tell_result(edit mail, next)
+    @clear_game(edit mail)
+  } else {
+    @begin_step(edit mail, next)
+  }
+
+  removed
 }
 
-// Chooses a piece for anyone who hasn't, and tells them which if they're there. The draws are made
-// only now, and not from a seed, so that nothing which was sent earlier can foretell them.
-fn Party.end_step(self, edit mail: List<Notice>, edit next: Game) {
+// Takes `next` on to its following step. It chooses a piece for anyone who hasn't, and tells them
+// which if they're there. The draws are made only now, and not from a seed, so that nothing which
+// was sent earlier can foretell them.
+fn Party.carry_out_moves(self, edit mail: List<Notice>, edit next: Game) {
   proved require next.size == @seats.size and has_anyone(self)
   claim next.size == @seats.size and next.step() > (old next).step()
   claim every seat in 0..next.size { next.awaits(seat) == next.takes_moves() }
@@ -616,42 +635,37 @@ fn Party.tell_news(self, edit mail: List<Notice>, next: Game) {
 }
 
 fn Party.begin_step(edit self, edit mail: List<Notice>, take next: Game) {
-  proved require next.size == @seats.size and not next.is_over() and has_anyone(self)
+  proved require next.size == @seats.size and has_anyone(self)
+  proved require not next.is_last_settlement() and not next.is_over()
   proved require every seat in 0..next.size { next.awaits(seat) == next.takes_moves() }
-  claim if next.is_last_settlement() { @contest is none } else { identical(@seats, old @seats) }
+  claim identical(@seats, old @seats)
 
-  // Until the game is over, each player is only sent the news in their own view.
-  claim (old mail).is_prefix_of(mail)
-  claim if not next.is_last_settlement() { is_news(self, mail[(old mail).size..]) }
+  // Each player is only sent the news in their own view.
+  claim (old mail).is_prefix_of(mail) and is_news(self, mail[(old mail).size..])
 
   // Each step gets the time that's set for it, from when it begins.
-  claim if not next.is_last_settlement() {
-    @contest is some(contest)
-      and is_after_computers(@seats, old next, contest.game)
-      and any Clock.monotonic() returned now {
-        contest.deadline == now + @pace.time_for(next.phase)
-      }
-  }
+  claim @contest is some(contest)
+    and is_after_computers(@seats, old next, contest.game)
+    and any Clock.monotonic() returned now { contest.deadline == now + @pace.time_for(next.phase) }
 
   @move_computers(edit next)
   @tell_news(edit mail, next)
-  if next.is_last_settlement() { return @finish_game(edit mail, next) }
-
   deadline = Clock.monotonic() + @pace.time_for(next.phase)
   @contest = Contest { game: next, deadline }
 }
 
-// There's no round to come, so the last pot is shared out with no pause.
-fn Party.finish_game(edit self, edit mail: List<Notice>, take last: Game) {
+// Tells of the last settlement, and then of the last pot and the winners with no pause, since
+// there's no round to come. All of that is kept, to be shown again.
+fn Party.tell_result(edit self, edit mail: List<Notice>, take last: Game) {
   proved require last.size == @seats.size and last.is_last_settlement() and has_anyone(self)
 
   settled = last.view(0)
-  @end_step(edit mail, edit last)
+  @tell_news(edit mail, last)
+  @carry_out_moves(edit mail, edit last)
   @tell_news(edit mail, last)
 
   keys = @seats.filter_map(seat => seat.key().map(key => Text(key)))
   @ending = Ending { text: story.ending(settled, last.view(0), @names()), keys }
-  @end_game(edit mail)
 }
 
 // Computer players only move here, as a step begins. So nobody waits for one, and nothing that
@@ -689,10 +703,12 @@ fn Party.move_computers(self, edit next: Game) {
 
 pub fn Party.call_off(edit self, edit mail: List<Notice>) {
   @tell_all(edit mail, "\nSorry: a fault in the server has ended this game.\n")
-  @end_game(edit mail)
+  @clear_game(edit mail)
 }
 
-fn Party.end_game(edit self, edit mail: List<Notice>) {
+// Readies the table for another game, whether this one was played out, dropped or called off. The
+// seats of those who have gone are given up.
+fn Party.clear_game(edit self, edit mail: List<Notice>) {
   @contest = none
   @seats.retain(seat => seat.is_computer() or seat.client() is not none)
   @tell_all(edit mail, @roll_call())

@@ -25,6 +25,19 @@ fn party_of(size: PlayerCount) -> Party {
   party
 }
 
+// Ends the step at once, and holds that against nobody.
+fn Party.skip_step(edit self, edit mail: List<Notice>) {
+  if not @game().takes_moves() {
+    expect @advance(edit mail) == []
+    return
+  }
+
+  seats = copy @seats
+  @forget_stalls()
+  expect @advance(edit mail) == []
+  @seats = seats
+}
+
 test "no pack is dealt again, in a later round or in the table's next game" {
   var party = party_of(3), mail = List<Notice>(), packs = List<List<Piece>>()
   for _ in 0..2 {
@@ -35,7 +48,7 @@ test "no pack is dealt again, in a later round or in the table's next game" {
         if view.phase is :drafting and view.hand.is_empty() { packs.push(view.pack) }
       }
 
-      party.advance(edit mail)
+      party.skip_step(edit mail)
     }
   }
 
@@ -135,7 +148,7 @@ fn Party.play_round(edit self, edit mail: List<Notice>, bets: [(Size, Marble, St
       @play(edit mail, ClientId(seat), :bet(marble, @spot_near_stop(marble, miss), stake))
     }
 
-    if @game().phase == phase { @advance(edit mail) }
+    if @game().phase == phase { @skip_step(edit mail) }
   }
 }
 
@@ -175,7 +188,7 @@ test "a tie for a spare chip goes to the earlier seat, even if that player has g
   party.start(edit mail, ClientId(ann))
   party.play_round(edit mail, [(ann, :cork, 2, 3), (bob, :cork, 4, 3), (cleo, :steel, 4, 3)])
   party.play_round(edit mail, [(ann, :cork, 1, 0), (bob, :glass, 4, 1), (cleo, :steel, 4, 1)])
-  while party.game().phase != :betting(:cork) { party.advance(edit mail) }
+  while party.game().phase != :betting(:cork) { party.skip_step(edit mail) }
   party.play(edit mail, ClientId(ann), :bet(:cork, party.spot_near_stop(:cork, 3), 3))
   if each(false, true) { party.leave(edit mail, ClientId(ann)) }
   party.play_round(edit mail, [])
@@ -401,7 +414,7 @@ test "no computer player takes over for a person who has gone, and each stays wh
   party.start(edit mail, ClientId(ann))
   party.leave(edit mail, ClientId(bob))
   if each(false, true) { party.call_off(edit mail) }
-  while party.contest is not none { party.advance(edit mail) }
+  while party.contest is not none { party.skip_step(edit mail) }
 
   told = told_to(mail, ann)
   expect not told.contains("bob bet")
@@ -410,7 +423,7 @@ test "no computer player takes over for a person who has gone, and each stays wh
 
 fn Party.advance_to(edit self, phase: Phase) {
   var mail = List<Notice>()
-  while @game().phase != phase { @advance(edit mail) }
+  while @game().phase != phase { @skip_step(edit mail) }
 }
 
 // It's the draft of round 3, and cleo has lost all her chips. Nobody else has bet.
@@ -444,7 +457,7 @@ test "in any step, everyone is told of a gift, and the step goes on as it was" {
     expect trial.contest?.deadline == party.contest?.deadline
     expect trial.game().phase == party.game().phase
     expect trial.awaited_names() == party.awaited_names()
-    party.advance(edit mail)
+    party.skip_step(edit mail)
   }
 }
 
@@ -577,7 +590,7 @@ fn Party.start_afresh(edit self, edit mail: List<Notice>) {
     if @seats[who].client() is none { _ = @rejoin(edit mail, ClientId(who), key) }
   }
 
-  while @contest is not none { @advance(edit mail) }
+  while @contest is not none { @skip_step(edit mail) }
   @start(edit mail, ClientId(ann))
 }
 
@@ -767,7 +780,7 @@ test "a player who rejoins during betting is shown their spare piece, and nobody
   while party.game().phase is not :drafting {
     expect party.screen(bob).contains("Your hand: bagel.\n")
     expect not party.screen(ann).contains("bagel")
-    party.advance(edit mail)
+    party.skip_step(edit mail)
   }
 }
 
@@ -796,7 +809,7 @@ test "at every step, look and rejoin name just the pieces that the player holds 
       expect told.trim().cut_last('\n').1?.starts_with("Your move: ") == party.game().awaits(seat)
     }
 
-    party.advance(edit mail)
+    party.skip_step(edit mail)
   }
 }
 
@@ -828,7 +841,7 @@ test "a player who rejoins after the settlement is shown it" {
     party.play(edit mail, ClientId(cleo), :bet(marble, :piece(6), Stake(8 + at)))
   }
 
-  while party.game().phase is not :settled(_) { party.advance(edit mail) }
+  while party.game().phase is not :settled(_) { party.skip_step(edit mail) }
   for told in [party.come_back(bob), party.screen(ann)] {
     expect told.contains("""
       ann bet 10 on cork to stop at piece 4, and gets nothing.
@@ -888,7 +901,7 @@ test "look and rejoin say just what a player who stayed has been told of the rol
     }
 
     mail.clear()
-    party.advance(edit mail)
+    party.skip_step(edit mail)
   }
 
   settlement = told_to(mail, ann)
@@ -898,7 +911,7 @@ test "look and rejoin say just what a player who stayed has been told of the rol
 
 test "a settlement that's shown again has the chips as they are, after any gift" {
   var party = robo_and_dan_are_broke(), mail = List<Notice>()
-  while party.game().phase is not :settled(_) { party.advance(edit mail) }
+  while party.game().phase is not :settled(_) { party.skip_step(edit mail) }
   party.give(edit mail, ClientId(bob), "dan", 2)
   expect party.screen(ann).count("Chips: ") == 1
   expect party.screen(ann).contains("Staked 0, paid 0.\nChips: ann 60, bob 58, robo 0, dan 2.")
