@@ -7,12 +7,14 @@ import ./bank { Gift, GiftSize }
 import ./command { Name }
 import ./computer
 import ./game { Game, Move, Phase, PlayerCount }
-import ./pieces { Piece }
+import ./shuffle { shuffled_deck }
 import ./story
 
-part party_rules
-
-const time_to_come_back = 5m
+part party/steps      // how a game gets from one step to the next, and how it ends
+part party/clock      // deadlines
+part party/stalls     // the count of waits, which can cost a person their seat
+part party/computers  // the computer players' moves
+part party_rules      // the terms that the claims use
 
 // Everyone is told of each arrival, so a flood of them could fill the others' outboxes and cut them
 // off. A table has this limit on joining, which counts computer players too. Each seat has its own
@@ -22,21 +24,6 @@ const arrival_limit = BucketLimit { n: 1, per: 1s, burst: 20 }
 pub type ClientId = distinct Int
 
 pub data Notice { to: ClientId, text: Text }
-
-pub data Pace { move_time: Duration, reveal_time: Duration }
-
-fn Pace.time_for(self, phase: Phase) -> Duration {
-  match phase {
-    :drafting | :building | :betting(_) => @move_time
-    :rolling(_) => @reveal_time
-    :settled(_) => @reveal_time * 4
-    :over(_) => 0s
-  }
-}
-
-// From one of a player's moves to their next: two steps, and between them the chute, 12 pieces and
-// the scores.
-fn Pace.longest_gap(self) -> Duration { @move_time * 2 + @reveal_time * (1 + 12 + 4) }
 
 pub type Refusal =
   | table_full
@@ -136,18 +123,6 @@ fn Party.is_deserted(self) -> Bool {
   claim result == not has_anyone(self)
 
   @seats.all(seat => seat.client() is none)
-}
-
-// When a deserted game will be given up. It's none if anyone is there.
-pub fn Party.kept_until(self) -> MonotonicTime? {
-  claim if has_anyone(self) { result is none }
-
-  if @is_deserted() { @contest?.deadline } else { none }
-}
-
-// How long a player who misses no move might type nothing.
-pub fn Party.expected_silence(self) -> Duration {
-  if @contest is none { 0s } else { @pace.longest_gap() }
 }
 
 fn Party.names(self) -> List<Text> { @seats.map(seat => Text(seat.name)) }
@@ -314,14 +289,6 @@ pub fn Party.news_for_former_player(self, key: Str) -> Text? {
   "{ending.text}Your seat was given up. To sit down, type join {@table_name} NAME.\n"
 }
 
-fn Party.set_deadline(edit self, from_now: Duration) {
-  claim identical(@seats, old @seats)
-  claim @contest is some(now) and old @contest is some(was) and identical(now.game, was.game)
-
-  edit contest = @contest else panic("no game is under way")
-  contest.deadline = Clock.monotonic() + from_now
-}
-
 pub fn Party.look(self, edit mail: List<Notice>, client: ClientId) {
   // It only tells the client, and only their own key, what's in the view from their seat and who is
   // waited for.
@@ -346,18 +313,6 @@ pub fn Party.look(self, edit mail: List<Notice>, client: ClientId) {
   }
 
   mail.push(Notice { to: client, text })
-}
-
-// This doesn't use a seeded generator, since players could work out its later shuffles.
-fn shuffled_deck() -> List<Piece> {
-  claim is_permutation(result, Piece.all)
-
-  // There are as many ways for the draws to go as there are orders for the deck.
-  claim Random.below.calls.map(call => call.args.n) == range_list(2, Piece.all.size + 1)
-
-  var deck = copy Piece.all[..]
-  for at in 1..deck.size { deck.swap(at, Random.below(at + 1)) }
-  deck
 }
 
 pub fn Party.start(edit self, edit mail: List<Notice>, client: ClientId) {
@@ -455,261 +410,3 @@ pub fn Party.give(
 }
 
 fn Party.game(self) -> read Game { (@contest else panic("no game is under way")).game }
-
-// Nobody waits for a player who has gone.
-fn Party.awaited_names(self) -> List<Text> {
-  claim result.is_empty() == not awaits_anyone(self)
-  claim every name in result { is_waited_for(self, name) }
-
-  var names = List<Text>()
-  for at, seat in @seats {
-    if seat.client() is not none and @game().awaits(at) { names.push(seat.name) }
-  }
-
-  names
-}
-
-fn Party.advance_if_all_moved(edit self, edit mail: List<Notice>) {
-  proved require has_anyone(self)
-  claim not is_held_up(self) and identical(@seats, old @seats)
-  claim identical(self, old self) or (has_moved_on(old self, self) and has_all_moves(old self))
-  claim (old mail).is_prefix_of(mail)
-  claim if has_moved_on(old self, self) {
-    is_news(self, mail[(old mail).size..])
-  } else {
-    mail == old mail
-  }
-
-  if @game().takes_moves() and @awaited_names().is_empty() { _ = @advance(edit mail) }
-}
-
-pub fn Party.is_due(self, now: MonotonicTime) -> Bool {
-  @contest is some(contest) and contest.deadline <= now
-}
-
-// Moves the game on, if its deadline has passed. Returns the clients who were made to leave.
-pub fn Party.keep_time(edit self, edit mail: List<Notice>) -> List<ClientId> {
-  claim any Clock.monotonic() returned now {
-    has_moved_on(old self, self) == (old self).is_due(now)
-  }
-
-  // Time only counts against anyone as it runs out.
-  claim if not has_moved_on(old self, self) {
-    identical(self, old self)
-  } else if @contest is not none {
-    is_after_stalls(old self, self)
-  }
-
-  // Nobody loses their seat unless they've just kept a person waiting, and had done so before.
-  claim every at, seat in old @seats {
-    seat.client() is none
-      or (any kept in @seats { kept.client() == seat.client() })
-      or (has_stalled(seat) and keeps_others_waiting(old self, at))
-  }
-
-  if not @is_due(Clock.monotonic()) { return [] }
-  if @is_deserted() {
-    @clear_game(edit mail)
-    return []
-  }
-
-  late = @awaited_names()
-  if not late.is_empty() { @tell_all(edit mail, "Time's up for {late.join(", ")}.\n") }
-  @advance(edit mail)
-}
-
-// As a step ends, the people who haven't moved have kept others waiting, if a person who is there
-// has. They leave if it's the second time. Returns the clients who leave.
-fn Party.count_stalls(edit self, edit mail: List<Notice>) -> List<ClientId> {
-  proved require @contest is not none and has_anyone(self)
-  claim is_after_stalls(old self, self) and has_anyone(self) and identical(@contest, old @contest)
-
-  var removed = List<ClientId>()
-  if not @has_any_person_moved() { return removed }
-
-  for at in 0..@seats.size {
-    client = @seats[at].client() else continue
-    if not @game().awaits(at) { continue }
-    if @seats[at].person().has_stalled {
-      why = "You leave the table, because you've twice kept others waiting until your time ran out."
-      mail.push(Notice { to: client, text: "{why}\n" })
-      @vacate(edit mail, at)
-      removed.push(client)
-    } else {
-      @seats[at].person().has_stalled = true
-    }
-  }
-
-  removed
-}
-
-// Only the people who are there count.
-fn Party.has_any_person_moved(self) -> Bool {
-  if not @game().takes_moves() { return false }
-  for at, seat in @seats {
-    if seat.client() is not none and not @game().awaits(at) { return true }
-  }
-
-  false
-}
-
-fn Party.forget_stalls(edit self) {
-  for edit seat in @seats {
-    if edit seat.occupant is :person(person) { person.has_stalled = false }
-  }
-}
-
-// Every step ends here, whether everyone has moved or time has run out. Returns the clients who
-// were made to leave.
-fn Party.advance(edit self, edit mail: List<Notice>) -> List<ClientId> {
-  proved require has_anyone(self)
-  claim has_moved_on(old self, self) and not is_held_up(self)
-  claim if @contest is not none { is_after_stalls(old self, self) }
-  claim (old mail).is_prefix_of(mail)
-
-  // If everyone has moved, it counts against nobody, and there's only the news to tell.
-  claim if has_all_moves(old self) {
-    is_news(self, mail[(old mail).size..]) and identical(@seats, old @seats) and result.is_empty()
-  }
-
-  var next = copy @game()
-  @carry_out_moves(edit mail, edit next)
-
-  // Whoever has to leave has been told of the piece that was chosen for them, and isn't told more.
-  removed = @count_stalls(edit mail)
-
-  if next.is_last_settlement() {
-    @tell_result(edit mail, next)
-    @clear_game(edit mail)
-  } else {
-    @begin_step(edit mail, next)
-  }
-
-  removed
-}
-
-// Takes `next` on to its following step. It chooses a piece for anyone who hasn't, and tells them
-// which if they're there. The draws are made only now, and not from a seed, so that nothing which
-// was sent earlier can foretell them.
-fn Party.carry_out_moves(self, edit mail: List<Notice>, edit next: Game) {
-  proved require next.size == @seats.size and has_anyone(self)
-  claim next.size == @seats.size and next.step() > (old next).step()
-  claim every seat in 0..next.size { next.awaits(seat) == next.takes_moves() }
-  claim next.is_over() == (old next).is_last_settlement()
-  claim if (old next).takes_moves() { not next.is_last_settlement() }
-
-  // Nobody is sent anything unless someone who is there has yet to move.
-  claim (old mail).is_prefix_of(mail)
-  claim mail == old mail
-    or any at, seat in @seats { seat.client() is not none and (old next).awaits(at) }
-
-  // Each seat has a draw of its own, among all the pieces that it has on offer.
-  claim before Game.advance(ended, draws) {
-    Random.below.calls.size == draws.size and every seat, draw in draws {
-      Random.below.calls[seat].args.n == ended.pieces_on_offer(seat)
-        and Random.below.calls[seat].result == draw
-    }
-  }
-
-  draws = List.filled_by(next.size, seat => Random.below(next.pieces_on_offer(seat)))
-  for at, seat in @seats {
-    if seat.client() is some(client) and next.pieces_on_offer(at) > 0 {
-      mail.push(Notice { to: client, text: story.chosen_for(next.view(at), draws[at]) })
-    }
-  }
-
-  next.advance(draws)
-}
-
-fn Party.tell_news(self, edit mail: List<Notice>, next: Game) {
-  proved require next.size == @seats.size
-  claim (old mail).is_prefix_of(mail)
-  claim every notice in mail[(old mail).size..] {
-    any at, seat in @seats {
-      seat.client() == notice.to and notice.text == story.news(next.view(at), @names())
-    }
-  }
-
-  names = @names()
-  @tell_each(edit mail, seat => story.news(next.view(seat), names))
-}
-
-fn Party.begin_step(edit self, edit mail: List<Notice>, take next: Game) {
-  proved require next.size == @seats.size and has_anyone(self)
-  proved require not next.is_last_settlement() and not next.is_over()
-  proved require every seat in 0..next.size { next.awaits(seat) == next.takes_moves() }
-  claim identical(@seats, old @seats)
-
-  // Each player is only sent the news in their own view.
-  claim (old mail).is_prefix_of(mail) and is_news(self, mail[(old mail).size..])
-
-  // Each step gets the time that's set for it, from when it begins.
-  claim @contest is some(contest)
-    and is_after_computers(@seats, old next, contest.game)
-    and any Clock.monotonic() returned now { contest.deadline == now + @pace.time_for(next.phase) }
-
-  @move_computers(edit next)
-  @tell_news(edit mail, next)
-  deadline = Clock.monotonic() + @pace.time_for(next.phase)
-  @contest = Contest { game: next, deadline }
-}
-
-// Tells of the last settlement, and then of the last pot and the winners with no pause, since
-// there's no round to come. All of that is kept, to be shown again.
-fn Party.tell_result(edit self, edit mail: List<Notice>, take last: Game) {
-  proved require last.size == @seats.size and last.is_last_settlement() and has_anyone(self)
-
-  settled = last.view(0)
-  @tell_news(edit mail, last)
-  @carry_out_moves(edit mail, edit last)
-  @tell_news(edit mail, last)
-
-  keys = @seats.filter_map(seat => seat.key().map(key => Text(key)))
-  @ending = Ending { text: story.ending(settled, last.view(0), @names()), keys }
-}
-
-// Computer players only move here, as a step begins. So nobody waits for one, and nothing that
-// happens later in the step can give it another move.
-fn Party.move_computers(self, edit next: Game) {
-  proved require next.size == @seats.size
-  proved require every seat in 0..next.size { next.awaits(seat) == next.takes_moves() }
-  claim is_after_computers(@seats, old next, next)
-
-  // Each move is legal, and is chosen from the view of the computer player that makes it.
-  claim before Game.play(played, seat, made) {
-    @seats.get(seat)?.is_computer() == true
-      and game.refusal_for(played.view(seat), made) is none
-      and last computer.choose(view, _) returned chosen
-      and view == played.view(seat)
-      and made == chosen
-  }
-
-  // All else that a move depends on is a draw that's made for it alone.
-  claim before computer.choose(view, draw) {
-    Random.below.calls.size == computer.choose.calls.size + 1
-      and last Random.below(range) returned drawn
-      and range == computer.draw_range(view)
-      and draw == drawn
-  }
-
-  if not next.takes_moves() { return }
-  for at, seat in @seats {
-    if not seat.is_computer() { continue }
-    view = next.view(at)
-    move = computer.choose(view, Random.below(computer.draw_range(view)))
-    next.play(at, move) catch _ { panic("a computer player's move was refused") }
-  }
-}
-
-pub fn Party.call_off(edit self, edit mail: List<Notice>) {
-  @tell_all(edit mail, "\nSorry: a fault in the server has ended this game.\n")
-  @clear_game(edit mail)
-}
-
-// Readies the table for another game, whether this one was played out, dropped or called off. The
-// seats of those who have gone are given up.
-fn Party.clear_game(edit self, edit mail: List<Notice>) {
-  @contest = none
-  @seats.retain(seat => seat.is_computer() or seat.client() is not none)
-  @tell_all(edit mail, @roll_call())
-}
