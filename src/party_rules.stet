@@ -1,4 +1,4 @@
-// The terms that the claims in party.stet use. They never run.
+// The terms that the claims in party.stet and its parts use. They never run.
 part of party
 
 spec fn has_anyone(party: Party) -> Bool {
