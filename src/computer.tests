@@ -1,4 +1,5 @@
 import ./game { Game, PlayerCount }
+import ./helpers { advance_to, end_step, unshuffled }
 
 fn shuffled_game(size: PlayerCount, edit rng: Rng) -> Game {
   Game(size, List.filled_by(size, _ => rng.sample(Piece.all, Piece.all.size)))
@@ -16,9 +17,6 @@ fn random_move(view: View, edit rng: Rng) -> Move {
   spot: Spot = if place > view.track.size { :mug } else { :piece(place) }
   :bet(marble, spot, rng.between(1, min(chips, 10)))
 }
-
-// Anyone who hasn't moved picks or places their first piece.
-fn end_step(edit game: Game) { game.advance(List.filled(game.size, 0)) }
 
 test "against two random players, a computer player wins at least 600 of 1,000 games outright" {
   set_time_limit(120s)
@@ -74,7 +72,7 @@ fn celery_and_ladle(marble: Marble) -> View {
   deck.swap(0, Int(Piece.celery))
   deck.swap(13, Int(Piece.ladle))
   var game = Game(3, List.filled(3, deck))
-  while game.phase != :betting(marble) { end_step(edit game) }
+  advance_to(edit game, :betting(marble))
 
   view = game.view(0)
   expect view.track[0].piece == :celery and view.track[3].piece == :ladle
@@ -93,7 +91,7 @@ test "it never bets on a spot that its own pieces rule out" {
 
 test "it stakes no more than it has, and passes with no chips" {
   chips = each(0, 3)
-  var game = Game(3, List.filled(3, copy Piece.all[..]))
+  var game = unshuffled(3)
 
   // The first seat loses these stakes, since no marble gets near the mug on these tracks.
   for stake in [10, 10, 10, 10, 10, 10 - chips] {

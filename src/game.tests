@@ -1,20 +1,11 @@
 import random
-
-// A game whose decks are in the order of the table of pieces.
-fn unshuffled(size: PlayerCount) -> Game { Game(size, List.filled(size, copy Piece.all[..])) }
-
-// Anyone who hasn't moved picks or places their first piece.
-fn Game.end_step(edit self) { @advance(List.filled(@size, 0)) }
-
-fn Game.advance_to(edit self, phase: Phase) {
-  while @phase != phase { @end_step() }
-}
+import ./helpers { advance_to, end_step, unshuffled }
 
 test "a pick goes into the hand, and the pack goes to the next seat" {
   var game = unshuffled(6)
   game.play(0, :pick(:towel))
   expect not game.awaits(0) and game.awaits(1)
-  game.end_step()
+  end_step(edit game)
   expect game.awaits(0)
   expect game.players[0].hand == [:towel]
   expect game.players[1].pack == [:tray, :board, :tube]
@@ -37,10 +28,10 @@ test "a player moves once in a step, with a piece that they have" {
   game.play(0, :pick(:tray))
   expect game.play(0, :pick(:board)) fails :already_moved
 
-  game.advance_to(:building)
+  advance_to(edit game, :building)
   expect game.play(1, :place(:tray)) fails :not_in_hand
   game.play(0, :place(:tray))
-  game.end_step()
+  end_step(edit game)
   expect game.piece_at(0) == :tray
   expect game.play(0, :place(:tray)) fails :not_in_hand
 }
@@ -48,7 +39,7 @@ test "a player moves once in a step, with a piece that they have" {
 test "players who never move still build a whole track, and each keeps one spare piece" {
   (size, track_size) = each((3, 12), (4, 12), (5, 10), (6, 12))
   var game = unshuffled(size)
-  game.advance_to(:betting(:cork))
+  advance_to(edit game, :betting(:cork))
   expect game.track_size() == track_size
   expect Set.of(List.filled_by(track_size, slot => game.piece_at(slot) else panic("a gap"))).size
     == track_size
@@ -57,7 +48,7 @@ test "players who never move still build a whole track, and each keeps one spare
 
 fn ready_to_bet() -> Game {
   var game = unshuffled(3)
-  game.advance_to(:betting(:cork))
+  advance_to(edit game, :betting(:cork))
   game
 }
 
@@ -69,7 +60,7 @@ test "a bet has to be on the open marble, and on the track" {
   game.play(0, :bet(:cork, :piece(12), 1))
   expect game.play(0, :pass(:cork)) fails :already_moved
 
-  game.advance_to(:rolling(0))
+  advance_to(edit game, :rolling(0))
   expect game.play(1, :bet(:steel, :mug, 1)) fails :wrong_phase
 }
 
@@ -79,7 +70,7 @@ test "a pass or a bet on another marble is refused, and the reply names the open
   var game = unshuffled(3)
   expect game.play(0, move) fails :wrong_phase
 
-  game.advance_to(:betting(open))
+  advance_to(edit game, :betting(open))
   game.play(1, :pass(open))
   if named == open {
     expect game.play(0, move) succeeds
@@ -94,14 +85,14 @@ test "a player who has lost everything can only pass" {
   var game = unshuffled(3)
   for _ in 0..2 {
     for marble in Marble.all {
-      game.advance_to(:betting(marble))
+      advance_to(edit game, :betting(marble))
       game.play(0, :bet(marble, :piece(9), 10))
     }
 
-    game.advance_to(:drafting)
+    advance_to(edit game, :drafting)
   }
 
-  game.advance_to(:betting(:cork))
+  advance_to(edit game, :betting(:cork))
   expect game.play(0, :bet(:cork, :mug, 1)) fails :too_few_chips
   game.play(0, :pass(:cork))
 }
@@ -111,19 +102,19 @@ test "the reveal goes a piece at a time, and chips only move when it ends" {
   stop = game.stops().cork
   game.play(0, :bet(:cork, :piece(stop), 2))
   game.play(1, :bet(:cork, :mug, 10))
-  game.advance_to(:rolling(0))
+  advance_to(edit game, :rolling(0))
 
   var steps = 0
   while game.phase is :rolling(face_up) {
     expect face_up == steps
     expect game.bank.chips == [58, 50, 60]
     steps += 1
-    game.end_step()
+    end_step(edit game)
   }
 
   expect steps == 1 + max(stop, max(game.stops().glass, game.stops().steel))
   expect game.bank.chips == [66, 50, 60]
-  game.end_step()
+  end_step(edit game)
   expect game.phase == :drafting and game.bank.pot == 4
 }
 
@@ -132,7 +123,7 @@ test "a game ends when everyone has laid the first piece once" {
   var game = unshuffled(size), leaders = List<Size>()
   while not game.is_over() {
     if game.phase == :rolling(0) { leaders.push(game.owner(0)) }
-    game.end_step()
+    end_step(edit game)
   }
 
   expect leaders == List.filled_by(size, seat => seat)
@@ -143,7 +134,7 @@ test "a player sees their own pieces, and then the others' as they're turned ove
   var game = ready_to_bet()
   expect game.view(1).track.map(slot => slot.piece is not none)
     == List.filled_by(12, at => at % 3 == 1)
-  game.advance_to(:rolling(1))
+  advance_to(edit game, :rolling(1))
   expect game.view(1).track[..3].map(slot => slot.piece is not none) == [true, true, false]
 }
 
@@ -217,7 +208,7 @@ fn after_losing(losses: [Int]) -> Game {
   var game = unshuffled(PlayerCount(losses.size))
   for _ in 0..2 {
     for marble in Marble.all {
-      game.advance_to(:betting(marble))
+      advance_to(edit game, :betting(marble))
       far_off: Spot = if game.stops().of_marble(marble) < 7 { :mug } else { :piece(2) }
       for seat, loss in losses {
         stake = Stake.of(min(10, loss - (60 - game.bank.chips[seat]))) else continue
@@ -225,7 +216,7 @@ fn after_losing(losses: [Int]) -> Game {
       }
     }
 
-    game.advance_to(:drafting)
+    advance_to(edit game, :drafting)
   }
 
   game
@@ -243,9 +234,9 @@ test "a player may give their last chip, and then be given some" {
   expect game.bank.chips == [50, 10, 4, 60] and game.bank.pot == 116
 
   // The third seat has none again in round 4, when the first may give again.
-  game.advance_to(:betting(:cork))
+  advance_to(edit game, :betting(:cork))
   game.play(2, :bet(:cork, if game.stops().cork < 7 { :mug } else { :piece(2) }, 4))
-  game.advance_to(:drafting)
+  advance_to(edit game, :drafting)
   game.give(gift(0, 2, 1))
   expect game.bank.chips == [49, 10, 1, 60]
 }
@@ -260,7 +251,7 @@ test "any step of a round takes a player's gift, and none takes their second" {
     expect trial.give(gift(3, 3, 1)) fails :gift_to_self
     expect trial == game
     expect trial.give(gift(1, 3, 1)) succeeds
-    game.end_step()
+    end_step(edit game)
   }
 
   expect game.give(gift(0, 3, 1)) succeeds
@@ -268,20 +259,20 @@ test "any step of a round takes a player's gift, and none takes their second" {
 
 test "chips that a sealed bet needs can't be given, and still count as their owner's" {
   var game = after_losing([48, 50, 60])
-  game.advance_to(:betting(:cork))
+  advance_to(edit game, :betting(:cork))
   for seat in 0..2 { game.play(seat, :bet(:cork, :mug, 10)) }
   expect game.give(gift(0, 1, 1)) fails :receiver_has_chips
   expect game.give(gift(0, 2, 3)) fails :chips_staked
   game.give(gift(0, 2, 2))
 
-  game.end_step()
+  end_step(edit game)
   expect game.bank.chips == [0, 0, 2]
   expect game.give(gift(2, 1, 1)) succeeds
 }
 
 test "chips that were given away can't be staked" {
   var game = after_losing([48, 0, 60])
-  game.advance_to(:betting(:cork))
+  advance_to(edit game, :betting(:cork))
   game.give(gift(0, 2, 3))
   expect game.play(0, :bet(:cork, :mug, 10)) fails :too_few_chips
   expect game.play(0, :bet(:cork, :mug, 9)) succeeds

@@ -1,6 +1,7 @@
 import sim
 import system { FakeLog }
 import ./game { Move }
+import ./helpers { key_in }
 
 fn new_kitchen() -> Kitchen { Kitchen { pace: Pace { move_time: 90s, reveal_time: 2s } } }
 
@@ -69,11 +70,7 @@ test "whatever clients do, each sits where the kitchen thinks, and nothing is le
 ) {
   var state = new_kitchen(), tx = Tx.for_test()
   var clients = state.start_game(edit tx, "oak")
-  keys = clients.map(client => {
-    told = state.take_outbox(client).text
-    Text((told.cut_text("rejoin oak ").1 else panic("no key")).first_bytes(32))
-  })
-
+  keys = clients.map(client => key_in(state.take_outbox(client).text))
   clients.push(state.connect())
   for step in steps {
     var draft = copy state

@@ -1,6 +1,7 @@
 // These tests run the real main on a simulated network and clock.
 import tasks
 import server/scenarios { checkpoint, close, send_sigterm, wait, write_bytes }
+import ./helpers { key_in, rejoin_line }
 import ./physics
 import ./pieces { Marble, Piece }
 
@@ -301,11 +302,6 @@ test "look doesn't say that the game is waiting for a player who has gone" with 
     expect send("ann", answer(told[0])).ends_with("Waiting for cleo.\n")
     expect send("ann", "look\n").ends_with("Waiting for cleo.\n")
   })
-}
-
-fn rejoin_line(told: Str) -> Text {
-  rest = told.cut_text("If you're cut off, type: ").1 else panic("no key was given")
-  "{rest.cut('\n').0}\n"
 }
 
 test "a player who is cut off gets their seat back with their key, and only with it"
@@ -919,7 +915,7 @@ test "a player who has walked away is waited for twice, and then leaves the tabl
     wait(91s)
     told = receive("ann")
     expect told.starts_with("Time's up for bob.\nbob has gone, and the game carries on.\n")
-    expect not told.contains(rejoin.trim().last_bytes(32))
+    expect not told.contains(key_in(bobs_opening))
     expect receive("bob").cut_text(" is picked for you.\n").1
       == "You leave the table, because you've twice kept others waiting until your time ran out.\n"
         + "To come back, type: {rejoin}"

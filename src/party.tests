@@ -2,6 +2,7 @@ import clock { FakeRandom }
 import random
 import tasks
 import ./bank { Stake }
+import ./helpers { end_step, laid_track, unshuffled }
 import ./physics
 import ./pieces { Marble, Piece }
 
@@ -117,11 +118,7 @@ fn told_to(mail: [Notice], seat: Size) -> Text {
 
 // Looks at everyone's pieces, to find a spot that's `miss` places from where a marble will stop.
 fn Party.spot_near_stop(self, marble: Marble, miss: Size) -> game.Spot {
-  slots = @game().view(0).track
-  track = List.filled_by(slots.size, at => {
-    @game().view(slots[at].owner).track[at].piece else panic("the track has a gap")
-  })
-
+  track = laid_track(@game())
   stop = physics.roll(track, marble).stop()
   place = if stop + miss <= track.size { stop + miss } else { stop - miss }
   if place > track.size { :mug } else { :piece(place) }
@@ -352,7 +349,7 @@ test "a computer player's pieces are equally likely, and nothing at the table fo
   var party = solo_game(), mail = List<Notice>()
   for on_offer in [5, 4, 3, 2, 5, 4, 3, 2] {
     var unmoved = copy party.game()
-    unmoved.advance([0, 0, 0])
+    end_step(edit unmoved)
     before = [tin, robo].map(seat => unmoved.view(seat))
 
     var counts = Map<List<Size>, Int>()
@@ -520,13 +517,13 @@ fn robo_and_dan_are_broke() -> Party {
   party.seat_computer(edit mail, ClientId(ann), "robo")
   party.join(edit mail, ClientId(dan), "dan")
 
-  var rigged = Game(4, List.filled(4, copy Piece.all[..]))
+  var rigged = unshuffled(4)
   while rigged.view(ann).round < 2 {
     if rigged.phase is :betting(marble) {
       for seat in [robo, dan] { rigged.play(seat, :bet(marble, :mug, 10)) }
     }
 
-    rigged.advance([0, 0, 0, 0])
+    end_step(edit rigged)
   }
 
   party.begin_step(edit mail, rigged)

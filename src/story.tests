@@ -1,6 +1,7 @@
 import random
 import ./bank { Stake }
-import ./game { Game, Phase }
+import ./game { Game }
+import ./helpers { advance_to, end_step, laid_track, unshuffled }
 
 const names: List<Text> = ["ann", "bob", "cleo"]
 
@@ -11,18 +12,6 @@ fn new_game() -> Game {
   deck.swap(6, 15)
   deck.swap(12, 19)
   Game(3, List.filled(3, deck))
-}
-
-// Anyone who hasn't moved picks or places their first piece.
-fn end_step(edit game: Game) { game.advance(List.filled(game.size, 0)) }
-
-fn advance_to(edit game: Game, phase: Phase) {
-  while game.phase != phase { end_step(edit game) }
-}
-
-fn laid_track(game: Game) -> List<Piece> {
-  slots = game.view(0).track
-  List.filled_by(slots.size, at => game.view(slots[at].owner).track[at].piece else panic("a gap"))
 }
 
 test "a round begins with the chips, the player's places and a pack" {
@@ -154,7 +143,7 @@ fn reachable_places(marble: Marble, track_size: Size) -> Set<Int> {
 
 test "the spots that are offered, and that take a bet, are just those where the marble can stop" {
   (size, marble) = (each(3, 5), each(Marble.all))
-  var game = Game(size, List.filled(size, copy Piece.all[..]))
+  var game = unshuffled(size)
   advance_to(edit game, :betting(marble))
   last = game.view(0).track.size
   places = reachable_places(marble, last)

@@ -2,6 +2,7 @@
 // compare every byte that anyone else is sent.
 import clock { FakeRandom }
 import ./game { PlayerCount }
+import ./helpers { rejoin_line }
 import ./party { Pace }
 import ./pieces { Marble }
 
@@ -85,10 +86,6 @@ fn imagine(scene: fn() -> Text) -> Text {
   told = scene()
   shared_state.change(Shared, (state, _) => { state = copy before })
   told
-}
-
-fn rejoin_line(told: Str) -> Text {
-  Text((told.cut_text("If you're cut off, type: ").1 else panic("no key was given")).cut('\n').0)
 }
 
 test "until a step ends, everyone else is told the same whichever move a player makes"
