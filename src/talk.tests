@@ -2,7 +2,7 @@
 // compare every byte that anyone else is sent.
 import clock { FakeRandom }
 import ./game { PlayerCount }
-import ./helpers { rejoin_line }
+import ./helpers { key_in, rejoin_line }
 import ./party { Pace }
 import ./pieces { Marble }
 
@@ -111,15 +111,6 @@ test "until a step ends, everyone else is told the same whichever move a player 
   expect receive(players[0]).contains("The marbles leave the chute")
 }
 
-type Choice = Int where 0 <= it < 131
-
-// What bob can choose without changing what anyone else may see before the reveal: his last pick,
-// whose pack isn't passed on, and the order in which he lays his pieces.
-data Secrets { last_pick: Choice, placings: [Choice; 4] }
-
-// What happens to ann or bob in a step, besides their moves.
-type Mishap = no_mishap | ann_rejoins | bob_rejoins | ann_runs_out_of_time
-
 // Stops as soon as time is called, so that several steps that time out don't run on into the
 // reveal. `rejoin` brings ann back if she has had to leave.
 fn run_out_of_time(client: ClientId, rejoin: Str) -> Text {
@@ -145,6 +136,15 @@ test "once a step has ended, no line that answered it counts for the next, excep
     expect send(players[0], "look") == before
   }
 }
+
+type Choice = Int where 0 <= it < 131
+
+// What bob can choose without changing what anyone else may see before the reveal: his last pick,
+// whose pack isn't passed on, and the order in which he lays his pieces.
+data Secrets { last_pick: Choice, placings: [Choice; 4] }
+
+// What happens to ann or bob in a step, besides their moves.
+type Mishap = no_mishap | ann_rejoins | bob_rejoins | ann_runs_out_of_time
 
 // Plays up to the reveal, and returns all that the players other than bob are told.
 fn told_to_others(size: PlayerCount, secrets: Secrets, mishaps: [Mishap; 12]) -> Text {
@@ -204,48 +204,60 @@ test "until the reveal, everyone else is told the same whichever pieces bob keep
 }
 
 type Who = Int where 0 <= it < 3
-type Act = join(Who) | leave(Who) | start(Who) | play_to_end
+type Deed = join(Who) | leave(Who) | rejoin(Who) | start(Who) | move(Who) | time_out | play_to_end
+
+const quick_pace = Pace { move_time: 100ms, reveal_time: 0s }
+
+// `keys` has the last key that each player was given. The kitchen has to be at `quick_pace`.
+fn perform(deed: Deed, players: [ClientId], keys: [Text]) {
+  match deed {
+    :join(who) => handle_line(players[who], "join oak {names[who]}")
+    :leave(who) => handle_line(players[who], "leave")
+    :rejoin(who) => handle_line(players[who], "rejoin oak {keys[who]}")
+    :start(who) => {
+      for line in ["bot robo", "start"] { handle_line(players[who], line) }
+    }
+    :move(who) => handle_line(players[who], legal_moves(send(players[who], "look")).first() else "")
+    :time_out => _ = tasks.within(150ms, kitchen.keep_time)
+    :play_to_end => _ = tasks.within(20s, kitchen.keep_time)
+  }
+}
 
 // The final chips and the winners, if the text has them.
 fn result_in(text: Str) -> Text? { Text((try text.cut_text("Final chips: ").1).cut('!').0) }
 
 test "a game's result is kept for its players, until its table starts another or is cleared" (
-  acts: List<Act>,
-) with Random = FakeRandom {}, Shared = kitchen.new(Pace { move_time: 1ms, reveal_time: 0s }) {
+  deeds: List<Deed>,
+) with Random = FakeRandom {}, Shared = kitchen.new(quick_pace) {
   players = start_game(3)
-  var lines = players.map(player => rejoin_line(receive(player))), old_lines = Set<Text>()
-  var result: Text? = none
-  for act in acts {
-    match act {
-      :join(who) => handle_line(players[who], "join oak {names[who]}")
-      :leave(who) => handle_line(players[who], "leave")
-      :start(who) => {
-        for line in ["bot robo", "start"] { handle_line(players[who], line) }
-      }
-      :play_to_end => _ = tasks.within(11s, kitchen.keep_time)
-    }
-
+  var keys = players.map(player => key_in(receive(player)))
+  var last_games_keys = copy keys, all_keys = Set.of(keys), result: Text? = none
+  for deed in deeds {
+    perform(deed, players, keys)
     told = players.map(player => receive(player))
-    openings = told.filter(text => text.contains(" starts the game."))
-    if not openings.is_empty() {
-      old_lines.extend(lines)
-      lines = openings.map(text => rejoin_line(text))
+    if told.any(text => text.contains(" starts the game.")) {
+      last_games_keys.clear()
+      for who, text in told {
+        if not text.contains(" starts the game.") { continue }
+        keys[who] = key_in(text)
+        last_games_keys.push(keys[who])
+      }
+
+      all_keys.extend(keys)
       result = none
     }
 
-    if act is :play_to_end { result = result_in(told.join("")) else result }
+    if deed is :time_out | :play_to_end { result = result_in(told.join("")) else result }
     screens = players.map(player => send(player, "look")).filter(text => not text.contains("Sorry"))
     if screens.is_empty() { result = none }
 
     for screen in screens { expect result_in(screen) == result }
-    for line in lines + old_lines.keys() {
-      reply = imagine(() => send(connect(), line))
-      expect result_in(reply) == if lines.has(line) { result } else { none }
+    for key in all_keys {
+      reply = imagine(() => send(connect(), "rejoin oak {key}"))
+      expect result_in(reply) == if last_games_keys.has(key) { result } else { none }
     }
   }
 }
-
-type Deed = join(Who) | leave(Who) | rejoin(Who) | start(Who) | move(Who) | time_out | play_to_end
 
 fn keys_in(text: Str) -> List<Text> {
   text.words().filter(word => word.size == 32).map(word => Text(word))
@@ -253,23 +265,12 @@ fn keys_in(text: Str) -> List<Text> {
 
 test "whoever looks at a game or leaves it is given their own key, and never anyone else's" (
   deeds: List<Deed>,
-) with Random = FakeRandom {}, Shared = kitchen.new(Pace { move_time: 100ms, reveal_time: 0s }) {
+) with Random = FakeRandom {}, Shared = kitchen.new(quick_pace) {
   players = start_game(3)
   var keys = players.map(player => keys_in(receive(player)))
   for deed in deeds {
     before = players.map(player => send(player, "look"))
-    match deed {
-      :join(who) => handle_line(players[who], "join oak {names[who]}")
-      :leave(who) => handle_line(players[who], "leave")
-      :rejoin(who) => handle_line(players[who], "rejoin oak {keys[who][0]}")
-      :start(who) => {
-        for line in ["bot robo", "start"] { handle_line(players[who], line) }
-      }
-      :move(who) => handle_line(players[who], legal_moves(before[who]).first() else "")
-      :time_out => _ = tasks.within(150ms, kitchen.keep_time)
-      :play_to_end => _ = tasks.within(20s, kitchen.keep_time)
-    }
-
+    perform(deed, players, keys.map(own => copy own[0]))
     for who, player in players {
       (told, screen) = (receive(player), send(player, "look"))
       if told.contains(" starts the game.") { keys[who] = keys_in(told) }
