@@ -6,13 +6,42 @@ import ./helpers { end_step, laid_track, unshuffled }
 import ./physics
 import ./pieces { Marble, Piece }
 
-const player_names: List<Name> = ["ann", "bob", "cleo", "dan", "eve", "fay"]
+// A person always has the same seat, and a client with that number. A computer player's seat
+// depends on the table, so ask `seat_named` for it.
+const people: List<Name> = ["ann", "bob", "cleo", "dan", "eve", "fay"]
+const ann = 0
+const bob = 1
+const cleo = 2
+const dan = 3
 
-// The clients are numbered by their seats.
-fn party_of(size: PlayerCount) -> Party {
+const trio: List<Name> = ["ann", "bob", "cleo"]
+const solo: List<Name> = ["ann", "tin", "robo"]
+const pair_and_robo: List<Name> = ["ann", "bob", "robo"]
+
+// Seats these players in order. Any who isn't one of `people` is a computer player.
+fn party_of(names: [Name]) -> Party {
   var party = Party("oak", Pace { move_time: 90s, reveal_time: 2s }), mail = List<Notice>()
-  for seat in 0..size { party.join(edit mail, ClientId(seat), player_names[seat]) }
+  for seat, name in names {
+    if people.has(name) {
+      expect people[seat] == name
+      party.join(edit mail, ClientId(seat), name)
+    } else {
+      party.seat_computer(edit mail, ClientId(ann), name)
+    }
+  }
+
   party
+}
+
+// These players' game has just started.
+fn game_of(names: [Name]) -> Party {
+  var party = party_of(names), mail = List<Notice>()
+  party.start(edit mail, ClientId(ann))
+  party
+}
+
+fn Party.seat_named(self, name: Str) -> Size {
+  @seats.find_where(seat => seat.name == name) else panic("nobody has that name")
 }
 
 // Ends the step at once, and holds that against nobody.
@@ -29,9 +58,9 @@ fn Party.skip_step(edit self, edit mail: List<Notice>) {
 }
 
 test "no pack is dealt again, in a later round or in the table's next game" {
-  var party = party_of(3), mail = List<Notice>(), packs = List<List<Piece>>()
+  var party = party_of(trio), mail = List<Notice>(), packs = List<List<Piece>>()
   for _ in 0..2 {
-    party.start(edit mail, ClientId(0))
+    party.start(edit mail, ClientId(ann))
     while party.contest is not none {
       for seat in 0..3 {
         view = party.game().view(seat)
@@ -47,8 +76,8 @@ test "no pack is dealt again, in a later round or in the table's next game" {
 
 test "each player is told their own key, and no other" {
   size = each(3, 4, 5, 6)
-  var party = party_of(size), mail = List<Notice>()
-  party.start(edit mail, ClientId(0))
+  var party = party_of(people[..size]), mail = List<Notice>()
+  party.start(edit mail, ClientId(ann))
   for seat in party.seats {
     expect mail.filter(notice => notice.text.contains(seat.person().key)).map(notice => notice.to)
       == [seat.client() else panic("nobody has left")]
@@ -56,10 +85,9 @@ test "each player is told their own key, and no other" {
 }
 
 test "a key that's nearly right, or is from another table with the same names, takes no seat" {
-  var party = party_of(3), mail = List<Notice>()
-  party.start(edit mail, ClientId(0))
+  var party = game_of(trio), mail = List<Notice>()
   key = party.seats[1].person().key
-  guess = each("", key[..31], key[1..], "{key}0", "bob", party_of(3).seats[1].person().key)
+  guess = each("", key[..31], key[1..], "{key}0", "bob", party_of(trio).seats[1].person().key)
   expect party.rejoin(edit mail, ClientId(9), guess) fails :wrong_key
   expect party.rejoin(edit mail, ClientId(9), key) == ClientId(1)
 }
@@ -82,8 +110,7 @@ test "whenever a player is told who the game is waiting for, it's waiting for ju
   doings: [Doing; 6],
 ) {
   // The first seat is the one that is told, and the second keeps the step from ending.
-  var party = party_of(size), mail = List<Notice>()
-  party.start(edit mail, ClientId(0))
+  var party = game_of(people[..size]), mail = List<Notice>()
   for seat in 2..size {
     if doings[seat] is :moved | :moved_and_gone { party.make_any_move(edit mail, seat) }
     if doings[seat] is :gone | :moved_and_gone { party.leave(edit mail, ClientId(seat)) }
@@ -91,7 +118,7 @@ test "whenever a player is told who the game is waiting for, it's waiting for ju
 
   mail.clear()
   party.make_any_move(edit mail, 0)
-  party.look(edit mail, ClientId(0))
+  party.look(edit mail, ClientId(ann))
   _ = party.rejoin(edit mail, ClientId(9), party.seats[0].person().key)
   lists = mail.filter_map(notice => notice.text.cut_text("Waiting for ").1.map(rest => Text(rest)))
   expect lists.size == 3
@@ -99,7 +126,7 @@ test "whenever a player is told who the game is waiting for, it's waiting for ju
   for list in lists {
     var rest = copy party
     for name in list.trim_suffix(".\n").split_text(", ") {
-      seat = rest.names().find(name) else panic("nobody has that name")
+      seat = rest.seat_named(name)
       expect rest.seats[seat].client() is not none and rest.game().view(seat).hand.is_empty()
       rest.make_any_move(edit mail, seat)
     }
@@ -107,10 +134,6 @@ test "whenever a player is told who the game is waiting for, it's waiting for ju
     expect rest.game().awaits(0)
   }
 }
-
-const ann = 0
-const bob = 1
-const cleo = 2
 
 fn told_to(mail: [Notice], seat: Size) -> Text {
   mail.filter(notice => notice.to == ClientId(seat)).map(notice => notice.text).join("")
@@ -150,7 +173,7 @@ fn Party.play_busy_game(edit self, edit mail: List<Notice>) {
 }
 
 test "the last pot goes to those who were paid, so sitting out doesn't win" {
-  var party = party_of(3), mail = List<Notice>()
+  var party = party_of(trio), mail = List<Notice>()
   party.play_busy_game(edit mail)
   told = told_to(mail, each(ann, bob, cleo))
   expect told.contains("After the last round, the pot is shared out in proportion to what each")
@@ -170,8 +193,7 @@ test "the last pot goes to those who were paid, so sitting out doesn't win" {
 }
 
 test "a tie for a spare chip goes to the earlier seat, even if that player has gone" {
-  var party = party_of(3), mail = List<Notice>()
-  party.start(edit mail, ClientId(ann))
+  var party = game_of(trio), mail = List<Notice>()
   party.play_round(edit mail, [(ann, :cork, 2, 3), (bob, :cork, 4, 3), (cleo, :steel, 4, 3)])
   party.play_round(edit mail, [(ann, :cork, 1, 0), (bob, :glass, 4, 1), (cleo, :steel, 4, 1)])
   while party.game().phase != :betting(:cork) { party.skip_step(edit mail) }
@@ -189,7 +211,7 @@ test "a tie for a spare chip goes to the earlier seat, even if that player has g
 }
 
 test "if no bet is paid, all get their stakes back, whatever happened in the table's last game" {
-  var party = party_of(3), mail = List<Notice>()
+  var party = party_of(trio), mail = List<Notice>()
   if each(false, true) { party.play_busy_game(edit mail) }
   mail.clear()
   party.start(edit mail, ClientId(ann))
@@ -222,8 +244,7 @@ fn position_chosen(before: game.View, after: game.View) -> Size {
 test "for a player who has gone, each piece in the first pack or hand is chosen about as often" {
   var picked = List.filled(6, 0), laid = List.filled(5, 0)
   for _ in 0..600 {
-    var party = party_of(3), mail = List<Notice>()
-    party.start(edit mail, ClientId(ann))
+    var party = game_of(trio), mail = List<Notice>()
     party.leave(edit mail, ClientId(bob))
     for step in 0..6 {
       before = party.game().view(bob)
@@ -240,8 +261,7 @@ test "for a player who has gone, each piece in the first pack or hand is chosen 
 // Every try starts from a copy of one table, so everything that anyone has been sent is the same.
 // Counting pairs also shows that ann's piece says nothing of bob's.
 test "nothing that has happened at a table foretells the piece that's chosen for a player" {
-  var party = party_of(each(3, 4, 6)), mail = List<Notice>()
-  party.start(edit mail, ClientId(ann))
+  var party = game_of(people[..each(3, 4, 6)]), mail = List<Notice>()
   if each(false, true) { party.leave(edit mail, ClientId(bob)) }
   while party.game().phase is :drafting | :building {
     _ = tasks.sleep(90s)
@@ -262,8 +282,7 @@ test "nothing that has happened at a table foretells the piece that's chosen for
 }
 
 test "a player who runs out of time is told which piece was chosen, and nobody else is" {
-  var party = party_of(3), mail = List<Notice>()
-  party.start(edit mail, ClientId(ann))
+  var party = game_of(trio), mail = List<Notice>()
   for step in 0..12 {
     _ = party.rejoin(edit mail, ClientId(bob), party.seats[bob].person().key)  // to keep his seat
     for seat in [ann, cleo] { party.make_any_move(edit mail, seat) }
@@ -291,8 +310,7 @@ test "a player who runs out of time is told which piece was chosen, and nobody e
 }
 
 test "when a short pot shrinks a payout, the settlement says what was due and what the pot held" {
-  var party = party_of(3), mail = List<Notice>()
-  party.start(edit mail, ClientId(ann))
+  var party = game_of(trio), mail = List<Notice>()
   party.play_round(edit mail, [(ann, :cork, 10, 0), (bob, :cork, 5, 3)])
   told = told_to(mail, each(ann, bob, cleo))
   expect told.contains(", and is paid 15.\n")
@@ -301,19 +319,6 @@ test "when a short pot shrinks a payout, the settlement says what was due and wh
     Staked 15, paid 15.
     Chips: ann 65, bob 55, cleo 60. Carried-over pot: 0.
     """)
-}
-
-const tin = 1
-const robo = 2
-
-// A game has just started between ann and two computer players.
-fn solo_game() -> Party {
-  var party = Party("oak", Pace { move_time: 90s, reveal_time: 2s }), mail = List<Notice>()
-  party.join(edit mail, ClientId(ann), "ann")
-  party.seat_computer(edit mail, ClientId(ann), "tin")
-  party.seat_computer(edit mail, ClientId(ann), "robo")
-  party.start(edit mail, ClientId(ann))
-  party
 }
 
 // Plays a round up to the bets on cork. Everyone takes their first piece, but `odd_one` lays their
@@ -330,9 +335,10 @@ fn built_track(decks: [List<Piece>], odd_one: Size?) -> Game {
 }
 
 test "with the same draws, robo bets the same whatever ann or tin has laid and sealed" (seed: u32) {
+  party = game_of(solo)
+  (tin, robo) = (party.seat_named("tin"), party.seat_named("robo"))
   decks = List.filled_by(3, _ => shuffled_deck())
   var worlds = [built_track(decks, none), built_track(decks, ann), built_track(decks, tin)]
-  party = solo_game()
   for at, edit world in worlds {
     world.play(ann, :bet(:cork, :piece(2 + 4 * at), 1 + 4 * at))
     with Random = FakeRandom { seed } { party.move_computers(edit world) }
@@ -346,11 +352,11 @@ test "with the same draws, robo bets the same whatever ann or tin has laid and s
 
 // As for a player who has gone, every try starts from a copy of one table.
 test "a computer player's pieces are equally likely, and nothing at the table foretells them" {
-  var party = solo_game(), mail = List<Notice>()
+  var party = game_of(solo), mail = List<Notice>()
   for on_offer in [5, 4, 3, 2, 5, 4, 3, 2] {
     var unmoved = copy party.game()
     end_step(edit unmoved)
-    before = [tin, robo].map(seat => unmoved.view(seat))
+    before = ["tin", "robo"].map(name => unmoved.view(party.seat_named(name)))
 
     var counts = Map<List<Size>, Int>()
     for _ in 0..50 * on_offer * on_offer {
@@ -367,7 +373,8 @@ test "a computer player's pieces are equally likely, and nothing at the table fo
 }
 
 test "until the reveal, a person is told the same whichever pieces the computer players lay" {
-  var party = solo_game(), mail = List<Notice>()
+  var party = game_of(solo), mail = List<Notice>()
+  robo = party.seat_named("robo")
   for _ in 0..3 { party.make_any_move(edit mail, ann) }
 
   // These moves cover the last pick, whose pack isn't passed on, and end with the bets on cork
@@ -390,12 +397,12 @@ test "until the reveal, a person is told the same whichever pieces the computer 
 }
 
 test "no key takes a computer player's seat" {
-  var party = solo_game(), mail = List<Notice>()
+  var party = game_of(solo), mail = List<Notice>()
   expect party.rejoin(edit mail, ClientId(9), each("", "robo", "0".repeat(32))) fails :wrong_key
 }
 
 test "no computer player takes over for a person who has gone, and each stays when a game ends" {
-  var party = party_of(3), mail = List<Notice>()
+  var party = party_of(trio), mail = List<Notice>()
   party.seat_computer(edit mail, ClientId(bob), "robo")
   party.start(edit mail, ClientId(ann))
   party.leave(edit mail, ClientId(bob))
@@ -414,8 +421,7 @@ fn Party.advance_to(edit self, phase: Phase) {
 
 // It's the draft of round 3, and cleo has lost all her chips. Nobody else has bet.
 fn cleo_is_broke() -> Party {
-  var party = party_of(3), mail = List<Notice>()
-  party.start(edit mail, ClientId(ann))
+  var party = game_of(trio), mail = List<Notice>()
   for _ in 0..2 {
     party.play_round(edit mail, Marble.all.map(marble => (cleo, marble, 10, 3)))
   }
@@ -507,15 +513,11 @@ test "a gift counts as neither staked nor paid when the last pot is shared out" 
   expect told_to(mail, bob).contains("Final chips: ann 60, bob 60, cleo 60.")
 }
 
-const dan = 3
-
 // Betting on cork has opened in round 3, and robo and dan have no chips. The first two rounds are
 // played away from the table, since robo wouldn't choose to bet so badly.
 fn robo_and_dan_are_broke() -> Party {
-  var party = Party("oak", Pace { move_time: 90s, reveal_time: 2s }), mail = List<Notice>()
-  for seat in [ann, bob] { party.join(edit mail, ClientId(seat), player_names[seat]) }
-  party.seat_computer(edit mail, ClientId(ann), "robo")
-  party.join(edit mail, ClientId(dan), "dan")
+  var party = party_of(["ann", "bob", "robo", "dan"]), mail = List<Notice>()
+  robo = party.seat_named("robo")
 
   var rigged = unshuffled(4)
   while rigged.view(ann).round < 2 {
@@ -537,7 +539,7 @@ test "a computer player's pass stands after a gift, and it stakes the chips on t
   expect party.awaited_names() == ["ann", "bob", "dan"]
   party.advance_to(:betting(:steel))
   expect party.game().view(ann).bank.bets is [bet]
-    and bet.seat == robo
+    and bet.seat == party.seat_named("robo")
     and bet.marble is :glass
     and 1 <= bet.stake <= 6
 }
@@ -583,11 +585,9 @@ fn Party.start_afresh(edit self, edit mail: List<Notice>) {
 // The test keeps its own count, by README.md's rule, of the waits that each person has caused.
 test "a person loses their seat just when they've kept another waiting twice" (seed: u32)
     with Random = FakeRandom { seed } {
-  var rng = random.new(seed), party = party_of(3), mail = List<Notice>()
-  party.seat_computer(edit mail, ClientId(ann), "robo")
-  party.start(edit mail, ClientId(ann))
+  var rng = random.new(seed), party = game_of(["ann", "bob", "cleo", "robo"]), mail = List<Notice>()
 
-  people = [ann, bob, cleo]
+  seats = [ann, bob, cleo]
   var is_there = [true; 3], waits = [0; 3]
   for _ in 0..100 {
     (who, game_now) = (rng.below(3), copy party.game())
@@ -611,8 +611,8 @@ test "a person loses their seat just when they've kept another waiting twice" (s
       :time_runs_out if is_there.has(true) => {
         _ = tasks.sleep(90s)
         _ = party.keep_time(edit mail)
-        if people.any(other => is_there[other] and not game_now.awaits(other)) {
-          for late in people.filter(other => is_there[other] and game_now.awaits(other)) {
+        if seats.any(other => is_there[other] and not game_now.awaits(other)) {
+          for late in seats.filter(other => is_there[other] and game_now.awaits(other)) {
             waits[late] += 1
             is_there[late] = waits[late] < 2
           }
@@ -626,18 +626,9 @@ test "a person loses their seat just when they've kept another waiting twice" (s
       else => {}
     }
 
-    expect people.map(seat => party.seats[seat].client() is not none) == is_there[..]
+    expect seats.map(seat => party.seats[seat].client() is not none) == is_there[..]
     mail.clear()
   }
-}
-
-// A game has just started between robo and some people, whose clients are numbered by their seats.
-fn game_with_robo(people: Size) -> Party {
-  var party = Party("oak", Pace { move_time: 90s, reveal_time: 2s }), mail = List<Notice>()
-  for seat in 0..people { party.join(edit mail, ClientId(seat), player_names[seat]) }
-  party.seat_computer(edit mail, ClientId(ann), "robo")
-  party.start(edit mail, ClientId(ann))
-  party
 }
 
 // Only these seats move before time runs out. Returns those who have to leave.
@@ -649,7 +640,7 @@ fn Party.time_out(edit self, movers: [Size]) -> List<Int> {
 }
 
 test "a move or a rejoin starts the count afresh, and a look doesn't" {
-  var party = game_with_robo(2), mail = List<Notice>()
+  var party = game_of(pair_and_robo), mail = List<Notice>()
   expect party.time_out([ann]) == []
   for seat in [ann, bob] { party.make_any_move(edit mail, seat) }
   expect party.time_out([ann]) == []
@@ -662,7 +653,7 @@ test "a move or a rejoin starts the count afresh, and a look doesn't" {
 }
 
 test "the count lasts from one round to the next, and a gift doesn't change it" {
-  var party = game_with_robo(2), mail = List<Notice>()
+  var party = game_of(pair_and_robo), mail = List<Notice>()
   party.advance_to(:betting(:steel))
   expect party.time_out([ann]) == []
   while party.game().phase is not :drafting { expect party.time_out([]) == [] }
@@ -675,7 +666,7 @@ test "the count lasts from one round to the next, and a gift doesn't change it" 
 }
 
 test "each game starts the count afresh" {
-  var party = game_with_robo(2), mail = List<Notice>()
+  var party = game_of(pair_and_robo), mail = List<Notice>()
   expect party.time_out([ann]) == []
   while party.contest is not none { expect party.time_out([]) == [] }
   party.start(edit mail, ClientId(ann))
@@ -684,22 +675,21 @@ test "each game starts the count afresh" {
 }
 
 test "if no person ever moves, all keep their seats to the game's end" {
-  var party = each(solo_game(), game_with_robo(2))
+  var party = each(game_of(solo), game_of(pair_and_robo))
   before = party.names()
   while party.contest is not none { expect party.time_out([]) == [] }
   expect party.names() == before
 }
 
 test "two players who never move both leave as the second pick ends" {
-  var party = party_of(3), mail = List<Notice>()
-  party.start(edit mail, ClientId(ann))
+  var party = game_of(trio), mail = List<Notice>()
   expect party.time_out([ann]) == []
   expect party.time_out([ann]) == [bob, cleo]
   expect party.awaited_names() == ["ann"]
 }
 
 test "a step that everyone misses neither adds to the count nor starts it afresh" {
-  var party = game_with_robo(2)
+  var party = game_of(pair_and_robo)
   expect party.time_out([ann]) == []
   expect party.time_out([]) == []
   expect party.time_out([ann]) == [bob]
@@ -717,7 +707,7 @@ fn party_with_track(track: [Piece], spares: [Piece]) -> Party {
     }
   }
 
-  var party = party_of(3), mail = List<Notice>()
+  var party = party_of(trio), mail = List<Notice>()
   party.begin_step(edit mail, built_track(List.filled(3, deck), none))
   party
 }
@@ -780,8 +770,7 @@ test "at every step, look and rejoin name just the pieces that the player holds 
   size: PlayerCount,
   seed: u32,
 ) with Random = FakeRandom { seed } {
-  var party = party_of(size), mail = List<Notice>()
-  party.start(edit mail, ClientId(ann))
+  var party = game_of(people[..size]), mail = List<Notice>()
   seat = seed % size
   while party.game().view(seat).round == 0 {
     if party.game().awaits(seat) and Random.below(2) == 0 { party.make_any_move(edit mail, seat) }
@@ -859,8 +848,7 @@ test "look and rejoin say just what a player who stayed has been told of the rol
   size: PlayerCount,
   seed: u32,
 ) with Random = FakeRandom { seed } {
-  var party = party_of(size), mail = List<Notice>()
-  party.start(edit mail, ClientId(ann))
+  var party = game_of(people[..size]), mail = List<Notice>()
   for marble in Marble.all {
     party.advance_to(:betting(marble))
     for seat in 0..size {
@@ -904,7 +892,7 @@ test "a settlement that's shown again has the chips as they are, after any gift"
 }
 
 test "the last settlement and the result are shown again as they were told, whoever has come since" {
-  var party = party_of(3), mail = List<Notice>()
+  var party = party_of(trio), mail = List<Notice>()
   party.play_busy_game(edit mail)
   ending = party.screen(bob).trim_prefix("The last game ended like this:")
   expect ending.contains("Staked 50, paid 10.") and told_to(mail, bob).ends_with(ending)
@@ -918,7 +906,7 @@ test "the last settlement and the result are shown again as they were told, whoe
 }
 
 test "a game that's called off has no result, and doesn't bring back the one before" {
-  var party = party_of(3), mail = List<Notice>()
+  var party = party_of(trio), mail = List<Notice>()
   if each(false, true) { party.play_busy_game(edit mail) }
   party.start(edit mail, ClientId(ann))
   key = party.seats[bob].person().key
