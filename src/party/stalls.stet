@@ -6,6 +6,9 @@ part of party
 fn Party.count_stalls(edit self, edit mail: List<Notice>) -> List<ClientId> {
   proved require @contest is not none and has_anyone(self)
   claim is_after_stalls(old self, self) and has_anyone(self) and identical(@contest, old @contest)
+  claim if not awaits_anyone(old self) {
+    identical(self, old self) and mail == old mail and result.is_empty()
+  }
 
   var removed = List<ClientId>()
   if not @has_any_person_moved() { return removed }
