@@ -165,7 +165,7 @@ test "a game needs three players, and then its table is closed to others" with s
     sit(["cleo"])
     expect send("cleo", "start\n").starts_with("cleo starts the game. You have 90s for each")
     expect send("cleo", "start\n") == "Sorry: a game is under way at that table.\n"
-    expect send("dan", "join oak dan\n").ends_with(table_closed)
+    expect send("dan", "join oak dan\n").ends_with(advised_to_rejoin)
   })
 }
 
@@ -180,12 +180,22 @@ test "players who move at once end the step exactly once" with scenarios {
   })
 }
 
-// Starts a game, and plays it until it's time to bet on cork.
-fn build_track() {
-  _ = start_game()
-  for _ in 0..9 {
-    for name in trio { _ = send(name, answer(send(name, "look\n"))) }
+// The steps of a round with three players.
+const picks = 5
+const placings = 4
+const steps_before_reveal = picks + placings + Marble.all.size
+
+fn make_move(name: Str) { _ = send(name, answer(send(name, "look\n"))) }
+
+fn play_steps(names: [Text], steps: Size) {
+  for _ in 0..steps {
+    for name in names { make_move(name) }
   }
+}
+
+// Plays for these players until it's time to bet on cork.
+fn build_track(names: [Text], picks_made: Size = 0) {
+  play_steps(names, picks - picks_made + placings)
 }
 
 test "a move that the rules refuse is explained" with scenarios {
@@ -199,16 +209,10 @@ test "a move that the rules refuse is explained" with scenarios {
       == "Sorry: you've made your move, and have to wait for the others.\n"
 
     _ = send("bob", answer(bobs_opening))
-    for _ in 0..4 {
-      for name in ["ann", "bob"] { _ = send(name, answer(send(name, "look\n"))) }
-    }
-
+    play_steps(["ann", "bob"], picks - 1)
     expect send("ann", answer(send("bob", "look\n")))
       .ends_with("Sorry: that piece isn't in your hand.\n")
-    for _ in 0..4 {
-      for name in ["ann", "bob"] { _ = send(name, answer(send(name, "look\n"))) }
-    }
-
+    play_steps(["ann", "bob"], placings)
     expect send("ann", "bet cork 13 1\n")
       .ends_with("Sorry: the track has no piece with that number.\n")
   })
@@ -222,7 +226,8 @@ fn pass_line(name: Str) -> Text {
 
 test "a pass that's sent twice, or too late, doesn't cost a player their next bet" with scenarios {
   with_server(() => {
-    build_track()
+    _ = start_game()
+    build_track(trio)
     for name in trio[1..] { _ = send(name, pass_line(name)) }
     pass = pass_line("ann")
     if each("twice", "late") == "twice" { _ = send("ann", pass) } else { wait(91s) }
@@ -239,7 +244,8 @@ test "a pass that's sent twice, or too late, doesn't cost a player their next be
 
 test "a bet on piece 1 isn't offered, and is refused without taking any chips" with scenarios {
   with_server(() => {
-    build_track()
+    _ = start_game()
+    build_track(trio)
     expect send("ann", "bet cork 1 5\n")
       .ends_with("Sorry: no marble can stop at piece 1, so choose a later spot.\n")
     expect send("ann", "look\n").contains("SPOT is 2 to 12 or mug")
@@ -267,7 +273,7 @@ test "a place that comes too late lays its piece at the player's next place" wit
     sit(["ann"])
     seat_computers(["robo", "tin"])
     var told = send("ann", "start\n")
-    for _ in 0..5 { told = send("ann", answer(told)) }
+    for _ in 0..picks { told = send("ann", answer(told)) }
     expect told.contains("Choose piece 1 of 12")
 
     wait(91s)
@@ -318,7 +324,7 @@ test "a player who is cut off gets their seat back with their key, and only with
       expect send("new", line) == "Sorry: no seat at that table has that key.\n"
     }
 
-    expect send("new", "join oak bob\n") == table_closed
+    expect send("new", "join oak bob\n") == advised_to_rejoin
     expect send("new", rejoin_line(told[1])) == "bob is back.\n{before}"
     expect receive("ann") == "bob has gone, and the game carries on.\nbob is back.\n"
     expect send("ann", rejoin_line(told[1])).starts_with("Sorry: you're already at a table.")
@@ -408,9 +414,7 @@ test "each move gets the move time, each piece the reveal time, and the scores f
     with scenarios {
   with_server(() => {
     _ = start_game()
-
-    // Five picks, four pieces and three bets lead up to the reveal.
-    for _ in 0..12 {
+    for _ in 0..steps_before_reveal {
       wait(88s)
       expect receive("ann") == ""
       expect 1500ms <= time_until("Time's up for ann, bob, cleo.") <= 2500ms
@@ -471,7 +475,7 @@ test "at any pace, players who only type their moves, and in time, are never cut
     var told = trio.map(name => send(name, if name == "ann" { "start\n" } else { "" }))
 
     // For a round and a pick, each player moves at once in one step, and late in the next.
-    for step in 0..13 {
+    for step in 0..steps_before_reveal + 1 {
       while answer(told[0]) == "" {
         wait(reveal_time, jumps: 10)
         for at, name in trio { told[at] += receive(name) }
@@ -555,16 +559,14 @@ test "someone who keeps coming and going can't flood the others, or lock them ou
 test "nothing that a player is told gives away another's move" with scenarios {
   with_server(() => {
     _ = start_game()
-
-    // Five picks, four pieces and three bets lead up to the reveal.
-    for _ in 0..12 {
+    for _ in 0..steps_before_reveal {
       _ = receive("ann")
       before = send("ann", "look\n")
-      _ = send("bob", answer(send("bob", "look\n")))
+      make_move("bob")
       expect send("ann", "look\n") == before
       expect before.count("  bob   ?\n") == 4 and before.count("  cleo  ?\n") == 4
 
-      _ = send("cleo", answer(send("cleo", "look\n")))
+      make_move("cleo")
       _ = send("ann", answer(before))
     }
 
@@ -588,7 +590,7 @@ test "one person plays a whole game with two computer players, who stay for the 
 
     var told = send("ann", "start\n")
     expect told.count("rejoin oak ") == 1
-    for _ in 0..12 { told += send("ann", answer(told)) }
+    for _ in 0..steps_before_reveal { told += send("ann", answer(told)) }
     expect told.ends_with("The marbles leave the chute at speed 10...\n")
     expect 1500ms <= time_until("Piece 1, ") <= 2500ms
 
@@ -638,10 +640,7 @@ test "a computer player is never waited for, and its bet is shown with the other
     wait(2s)
     expect receive("ann").starts_with("Time's up for bob.\n")
 
-    for _ in 0..8 {
-      for name in ["ann", "bob"] { _ = send(name, answer(send(name, "look\n"))) }
-    }
-
+    build_track(["ann", "bob"], picks_made: 1)
     _ = receive("ann")
     sealed = send("ann", "bet cork mug 3\nlook\n")
     expect sealed.contains("Chips: ann 60, bob 60, robo 60.") and not sealed.contains("robo bets")
@@ -659,7 +658,7 @@ fn desert_computers() -> Text {
   sit(["ann"])
   seat_computers(["robo", "tin"])
   var told = send("ann", "start\n")
-  for _ in 0..10 { told += send("ann", answer(told)) }
+  for _ in 0..picks + placings + 1 { told += send("ann", answer(told)) }
   expect told.ends_with("or pass glass\n")
   close("ann")
   rejoin_line(told)
@@ -787,10 +786,7 @@ fn ruin_cleo(anns_loss: Size = 0) {
   _ = start_game()
   var to_lose: Int = anns_loss
   for next_round in [2, 3] {
-    for _ in 0..9 {
-      for name in trio { _ = send(name, answer(send(name, "look\n"))) }
-    }
-
+    build_track(trio)
     track = whole_track()
     for marble in Marble.all {
       far_off = if physics.roll(track, marble).stop() < 7 { "mug" } else { "2" }
@@ -813,7 +809,7 @@ test "a player gives chips to one who has run out, which isn't a move and buys n
     with scenarios {
   with_server(() => {
     ruin_cleo()
-    for name in trio[1..] { _ = send(name, answer(send(name, "look\n"))) }
+    for name in trio[1..] { make_move(name) }
     wait(45s)
     news = "ann gives 5 chips to cleo.\nChips: ann 55, bob 60, cleo 5. Carried-over pot: 60.\n"
     expect send("ann", "give Cleo 5\n") == news
@@ -826,10 +822,7 @@ test "a player gives chips to one who has run out, which isn't a move and buys n
     wait(3s)
     expect receive("bob").starts_with("Time's up for ann.\n")
 
-    for _ in 0..8 {
-      for name in trio { _ = send(name, answer(send(name, "look\n"))) }
-    }
-
+    build_track(trio, picks_made: 1)
     expect send("cleo", "look\n")
       .contains("Where will cork stop? SPOT is 2 to 12 or mug, and CHIPS is 1 to 5.")
   })
@@ -867,10 +860,7 @@ test "a player can't stake chips that they don't have, or give away those of a s
     with scenarios {
   with_server(() => {
     ruin_cleo(anns_loss: 54)
-    for _ in 0..9 {
-      for name in trio { _ = send(name, answer(send(name, "look\n"))) }
-    }
-
+    build_track(trio)
     expect send("ann", "look\n").contains("Chips: ann 6, bob 60, cleo 0.")
     expect send("ann", "bet cork 4 7\n") == "Sorry: you don't have that many chips.\n"
     expect send("ann", "bet cork 4 5\n").starts_with("Your bet is sealed.")
@@ -931,10 +921,7 @@ test "a player who has walked away is waited for twice, and then leaves the tabl
 test "a player who is made to leave while betting is told nothing of the next step" with scenarios {
   with_server(() => {
     (_, bobs_opening) = start_game_with_robo()
-    for _ in 0..9 {
-      for name in ["ann", "bob"] { _ = send(name, answer(send(name, "look\n"))) }
-    }
-
+    build_track(["ann", "bob"])
     _ = send("ann", "pass cork\n")
     wait(91s)
     _ = send("ann", "pass glass\n")
@@ -955,7 +942,7 @@ test "a player who was made to leave can sit elsewhere, and has to get up to rej
   with_server(() => {
     (_, bobs_opening) = start_game_with_robo()
     for _ in 0..2 {
-      _ = send("ann", answer(send("ann", "look\n")))
+      make_move("ann")
       wait(91s)
     }
 
@@ -980,7 +967,7 @@ test "at any pace, a player who is made to leave stays connected, and can rejoin
     seat_computers(["robo"])
     _ = send("ann", "start\n")
     for _ in 0..2 {
-      _ = send("ann", answer(send("ann", "look\n")))
+      make_move("ann")
       wait(move_time + 1s, jumps: 10)
     }
 
@@ -998,10 +985,7 @@ const shared_win = "Final chips: ann 60, bob 60, cleo 60.\n"
 fn cut_bob_off_at_the_end() -> List<Text> {
   lines = start_game().map(told => rejoin_line(told))
   for next_round in 2..=4 {
-    for _ in 0..9 {
-      for name in trio { _ = send(name, answer(send(name, "look\n"))) }
-    }
-
+    build_track(trio)
     for marble in Marble.all {
       for name in trio { _ = send(name, "pass {marble.name}\n") }
     }
@@ -1060,7 +1044,7 @@ test "a player who leaves and joins again between games gets a new key, and the 
   })
 }
 
-const table_closed = "Sorry: a game is under way at that table. "
+const advised_to_rejoin = "Sorry: a game is under way at that table. "
   + "If you have a seat there, type rejoin TABLE KEY. Otherwise, choose another table.\n"
 
 test "during a game, look and leave show a player their own key, and join says to use it"
@@ -1075,7 +1059,7 @@ test "during a game, look and leave show a player their own key, and join says t
 
     expect send("ann", "leave\n") == "To come back, type: {own}You leave the table.\n"
     expect receive("bob") == "ann has gone, and the game carries on.\n"
-    expect send("ann", "join oak ann\n") == table_closed
+    expect send("ann", "join oak ann\n") == advised_to_rejoin
     expect send("ann", own) == "ann is back.\n{screen}"
 
     _ = play_to_end(["ann", "bob"])
