@@ -71,22 +71,24 @@ pub fn Kitchen.take_outbox(edit self, client: ClientId) -> Outbox {
   replace(edit @clients.at_to_edit(client).outbox, Outbox {})
 }
 
-pub fn Kitchen.expected_silence(self, client: ClientId) -> Duration {
+pub fn Kitchen.extra_silence(self, client: ClientId) -> Duration {
   table_name = @clients.at(client).table_name else return @clients.at(client).extra_silence
-  @parties.at(table_name).expected_silence()
+  @parties.at(table_name).extra_silence()
 }
 
 // Every change to a party comes through here, which delivers its mail and clears an empty table.
-fn Kitchen.change_party<E>(
+// Returns what `change` does.
+fn Kitchen.change_party<R: Owned, E>(
   edit self,
   edit tx: Tx,
   table_name: Name,
-  change: fn(edit Party, edit List<Notice>) fails E,
-) fails E {
+  change: fn(edit Party, edit List<Notice>) -> R fails E,
+) -> R fails E {
   var mail = List<Notice>()
-  change(edit @parties.at_to_edit(table_name), edit mail)
+  outcome = change(edit @parties.at_to_edit(table_name), edit mail)
   if @parties.at(table_name).is_finished() { @parties.remove(table_name) }
   for notice in mail { @tell(edit tx, notice.to, notice.text) }
+  outcome
 }
 
 fn Kitchen.table_of(self, client: ClientId) -> Name {
@@ -135,11 +137,8 @@ pub fn Kitchen.rejoin(edit self, edit tx: Tx, client: ClientId, table_name: Name
     return @tell(edit tx, client, news)
   }
 
-  var displaced: ClientId? = none
-  @change_party(edit tx, table_name, (party, mail) => {
-    displaced = party.rejoin(edit mail, client, key)
-  })
-
+  displaced =
+    @change_party(edit tx, table_name, (party, mail) => party.rejoin(edit mail, client, key))
   @clients.at_to_edit(client).table_name = table_name
   if displaced is some(other) {
     @clients.at_to_edit(other).table_name = none
@@ -158,17 +157,21 @@ fn Kitchen.unseat(edit self, edit tx: Tx, client: ClientId, table_name: Name) {
 }
 
 // Moves each game on when its deadline passes, until the server stops.
-pub fn keep_time() {
+pub fn watch_deadlines() {
   while tasks.sleep(tick) is :woke {
     now = Clock.monotonic()
     for table_name in shared_state.read(Shared, state => state.tables_due(now)) {
       // A bug in one game mustn't stop the server, or be hit again at every tick.
-      tasks.isolated(() => keep_time_at(table_name)) catch why {
+      tasks.isolated(() => {
+        shared_state.change(Shared, (state, tx) => state.keep_time_at(edit tx, table_name))
+      }) catch why {
         if tasks.is_canceled() { return }
         Log.line("calling off a game: {why}")
 
         // This can panic too, as any change does when memory is short. The next tick tries again.
-        tasks.isolated(() => call_off(table_name)) catch why_not {
+        tasks.isolated(() => {
+          shared_state.change(Shared, (state, tx) => state.call_off_at(edit tx, table_name))
+        }) catch why_not {
           Log.line("couldn't call off a game: {why_not}")
         }
       }
@@ -180,24 +183,19 @@ fn Kitchen.tables_due(self, now: MonotonicTime) -> List<Name> {
   @parties.keys_where((_, party) => party.is_due(now))
 }
 
-fn keep_time_at(table_name: Name) {
-  shared_state.change(Shared, (state, tx) => state.keep_time_at(edit tx, table_name))
-}
-
 fn Kitchen.keep_time_at(edit self, edit tx: Tx, table_name: Name) {
   if not @parties.has(table_name) { return }
 
-  var removed = List<ClientId>()
-  @change_party(edit tx, table_name, (party, mail) => { removed = party.keep_time(edit mail) })
+  removed = @change_party(edit tx, table_name, (party, mail) => party.keep_time(edit mail))
   for client in removed {
-    @clients.at_to_edit(client).extra_silence = @expected_silence(client)
+    // The table and its game are still there, since whoever was kept waiting is.
+    extra_silence = @parties.at(table_name).extra_silence()
     @clients.at_to_edit(client).table_name = none
+    @clients.at_to_edit(client).extra_silence = extra_silence
   }
 }
 
-fn call_off(table_name: Name) {
-  shared_state.change(Shared, (state, tx) => {
-    if not state.parties.has(table_name) { return }
-    state.change_party(edit tx, table_name, (party, mail) => party.call_off(edit mail))
-  })
+fn Kitchen.call_off_at(edit self, edit tx: Tx, table_name: Name) {
+  if not @parties.has(table_name) { return }
+  @change_party(edit tx, table_name, (party, mail) => party.call_off(edit mail))
 }

@@ -43,13 +43,21 @@ test "at the limit on tables, the game deserted longest makes room, and no other
 test "a game that's called off leaves its players at the table, ready for another" {
   var state = new_kitchen(), tx = Tx.for_test()
   players = state.start_game(edit tx, "oak")
-  state.change_party(edit tx, "oak", (party, mail) => party.call_off(edit mail))
+  state.call_off_at(edit tx, "oak")
   expect state.take_outbox(players[1]).text.contains("a fault in the server has ended this game")
   expect state.at_own_table(
     edit tx,
     players[1],
     (party, mail) => party.start(edit mail, players[1]),
   ) succeeds
+}
+
+// Long enough for some twenty steps of a game, or for a deserted one to end.
+fn Kitchen.let_time_pass(edit self, edit tx: Tx) {
+  for _ in 0..20 {
+    _ = tasks.sleep(90s)
+    for table_name in @tables_due(Clock.monotonic()) { @keep_time_at(edit tx, table_name) }
+  }
 }
 
 type Who = Int where 0 <= it < 4
@@ -134,14 +142,6 @@ test "whatever clients do, each sits where the kitchen thinks, and nothing is le
   expect state.clients.is_empty() and state.parties.is_empty()
 }
 
-// Long enough for some twenty steps of a game, or for a deserted one to end.
-fn Kitchen.let_time_pass(edit self, edit tx: Tx) {
-  for _ in 0..20 {
-    _ = tasks.sleep(90s)
-    for table_name in @tables_due(Clock.monotonic()) { @keep_time_at(edit tx, table_name) }
-  }
-}
-
 fn start_game_at(table_name: Name) -> List<ClientId> {
   shared_state.change(Shared, (state, tx) => state.start_game(edit tx, table_name))
 }
@@ -153,7 +153,7 @@ fn told(client: ClientId) -> Text {
 test "however many games run out of time at once, each moves on at the next tick"
     with Shared = shared_state.new(new_kitchen(), Kitchen.visit_tables) {
   tables = List.filled_by(200, n => start_game_at("t{n}"))
-  _ = tasks.within(90s + 2 * tick, keep_time)
+  _ = tasks.within(90s + 2 * tick, watch_deadlines)
   expect tables.all(players => told(players[0]).count("Time's up") == 1)
 }
 
@@ -164,7 +164,7 @@ test "a game that can't even be called off doesn't stop the others"
   // Anything that's told to this table now panics.
   sim.allow_panics(10)
   shared_state.change(Shared, (state, _) => state.clients.remove(broken[0]))
-  _ = tasks.within(90s + 2 * tick, keep_time)
+  _ = tasks.within(90s + 2 * tick, watch_deadlines)
   expect told(sound[0]).count("Time's up") == 1
   expect Log.lines.any(line => line.starts_with("couldn't call off a game"))
 }

@@ -38,7 +38,7 @@ fn main() {
       port => Console.line("listening on {address.line_with_port(port)}"),
       connection => talk.handle_connection(edit connection),
       talk.send_goodbye,
-      background: kitchen.keep_time,
+      background: kitchen.watch_deadlines,
     )
     if not has_listened { tasks.quit(1) }
   }

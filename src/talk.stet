@@ -41,8 +41,8 @@ pub fn handle_connection(edit connection: listener.Connection) {
     if outbox.is_last { return }
 
     // A player is told when a game starts or ends, which brings them back here.
-    connection.idle_timeout = options.idle_timeout
-      + shared_state.read(Shared, state => state.expected_silence(guest.client))
+    connection.idle_timeout =
+      options.idle_timeout + shared_state.read(Shared, state => state.extra_silence(guest.client))
 
     connection.mark_idle()
     line = connection.read_line_or(

@@ -115,7 +115,7 @@ test "until a step ends, everyone else is told the same whichever move a player 
 // reveal. `rejoin` brings ann back if she has had to leave.
 fn run_out_of_time(client: ClientId, rejoin: Str) -> Text {
   _ = tasks.sleep(pace.move_time)
-  _ = tasks.within(150ms, kitchen.keep_time)
+  _ = tasks.within(150ms, kitchen.watch_deadlines)
   told = receive(client)
   expect told.starts_with("Time's up for ann.")
   if told.contains("You leave the table") { told + send(client, rejoin) } else { told }
@@ -218,8 +218,8 @@ fn perform(deed: Deed, players: [ClientId], keys: [Text]) {
       for line in ["bot robo", "start"] { handle_line(players[who], line) }
     }
     :move(who) => handle_line(players[who], legal_moves(send(players[who], "look")).first() else "")
-    :time_out => _ = tasks.within(150ms, kitchen.keep_time)
-    :play_to_end => _ = tasks.within(20s, kitchen.keep_time)
+    :time_out => _ = tasks.within(150ms, kitchen.watch_deadlines)
+    :play_to_end => _ = tasks.within(20s, kitchen.watch_deadlines)
   }
 }
 

@@ -18,8 +18,9 @@ fn Pace.time_for(self, phase: Phase) -> Duration {
 // the scores.
 fn Pace.longest_gap(self) -> Duration { @move_time * 2 + @reveal_time * (1 + 12 + 4) }
 
-// How long a player who misses no move might type nothing.
-pub fn Party.expected_silence(self) -> Duration {
+// How much longer than usual a player here may be silent. In a game, it's as long as one who misses
+// no move might type nothing.
+pub fn Party.extra_silence(self) -> Duration {
   if @contest is none { 0s } else { @pace.longest_gap() }
 }
 
