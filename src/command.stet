@@ -14,13 +14,11 @@ pub type Command =
   | quit
   | join(table_name: Name, name: Name)
   | rejoin(table_name: Name, key: Text)
-  | bot(Name)
-  | dismiss(Name)
   | leave
-  | look
-  | start
-  | play(Move)
-  | give(Name, GiftSize)
+  | at_table(TableCommand)
+
+// What a player can ask of the table that they're at.
+pub type TableCommand = bot(Name) | dismiss(Name) | look | start | play(Move) | give(Name, GiftSize)
 
 pub type Mistake =
   | unknown_command
@@ -75,7 +73,8 @@ pub const help = """
 // Returns none for a blank line. Case and spacing don't matter.
 pub fn parse(line: [u8]) -> Command? fails Mistake {
   text = line.utf8_lossy().lower_ascii()
-  match text.words().list() {
+  words = text.words().list()
+  match words {
     [] => none
     ["help"] => :help
     ["pieces"] => :pieces
@@ -84,11 +83,17 @@ pub fn parse(line: [u8]) -> Command? fails Mistake {
     ["join", ..] => fail Mistake.bad_join
     ["rejoin", table_name, key] => :rejoin(parse_name(table_name), key)
     ["rejoin", ..] => fail Mistake.bad_rejoin
+    ["leave"] => :leave
+    else => :at_table(parse_table_command(words))
+  }
+}
+
+fn parse_table_command(words: [Str]) -> TableCommand {
+  match words {
     ["bot", name] => :bot(parse_name(name))
     ["bot", ..] => fail Mistake.bad_bot
     ["dismiss", name] => :dismiss(parse_name(name))
     ["dismiss", ..] => fail Mistake.bad_dismiss
-    ["leave"] => :leave
     ["look"] => :look
     ["start"] => :start
     ["pick", piece] => :play(:pick(parse_piece(piece)))
@@ -124,17 +129,17 @@ fn parse_gift_size(word: Str) -> GiftSize {
   GiftSize.of(chips) else fail Mistake.bad_gift_size
 }
 
-expect parse("pick wok") == :play(:pick(:wok))
+expect parse("pick wok") == :at_table(:play(:pick(:wok)))
 expect parse("place wok loop") fails :bad_piece
-expect parse("bet steel mug 10") == :play(:bet(:steel, :mug, 10))
-expect parse("bet cork 4 1") == :play(:bet(:cork, :piece(4), 1))
+expect parse("bet steel mug 10") == :at_table(:play(:bet(:steel, :mug, 10)))
+expect parse("bet cork 4 1") == :at_table(:play(:bet(:cork, :piece(4), 1)))
 expect parse("bet 4 1") fails :bad_bet
 expect parse(each("bet wood 4 1", "bet cork cup 1")) fails :bad_bet
-expect parse("Pass GLASS") == :play(:pass(:glass))
+expect parse("Pass GLASS") == :at_table(:play(:pass(:glass)))
 expect parse(each("pass", "pass wood", "pass cork glass")) fails :bad_pass
 expect parse("pick kettle") fails :bad_piece
 expect parse("bet cork 4 {each("0", "-1", "11", "all", "99999999999999999999")}") fails :bad_stake
-expect parse("Give CLEO 10") == :give("cleo", 10)
+expect parse("Give CLEO 10") == :at_table(:give("cleo", 10))
 expect parse("give cleo {each("0", "11", "1.5", "99999999999999999999")}") fails :bad_gift_size
 expect parse("  JOIN\tOak  Ann-2 ") == :join("oak", "ann-2")
 expect parse(" ") is none

@@ -2,7 +2,7 @@
 // a draft, so if it's refused or panics, nothing has changed and nobody has been told anything.
 import shared_state { SharedState, Table, Tx, Visitor }
 import tasks
-import ./command { Name }
+import ./command { Name, TableCommand }
 import ./party { ClientId, Notice, Pace, Party }
 
 pub const max_clients = 5000
@@ -95,14 +95,15 @@ fn Kitchen.table_of(self, client: ClientId) -> Name {
   @clients.at(client).table_name else fail Refusal.not_seated
 }
 
-// Changes the party that the client is sitting with.
-pub fn Kitchen.at_own_table<E>(
-  edit self,
-  edit tx: Tx,
-  client: ClientId,
-  change: fn(edit Party, edit List<Notice>) fails E,
-) fails E | Refusal {
-  @change_party(edit tx, @table_of(client), change)
+pub fn Kitchen.at_own_table(edit self, edit tx: Tx, client: ClientId, order: TableCommand) {
+  @change_party(edit tx, @table_of(client), (party, mail) => match order {
+    :bot(name) => party.seat_computer(edit mail, client, name)
+    :dismiss(name) => party.dismiss(edit mail, client, name)
+    :look => party.look(edit mail, client)
+    :start => party.start(edit mail, client)
+    :play(move) => party.play(edit mail, client, move)
+    :give(name, chips) => party.give(edit mail, client, name, chips)
+  })
 }
 
 pub fn Kitchen.join(edit self, edit tx: Tx, client: ClientId, table_name: Name, name: Name) {

@@ -8,7 +8,7 @@ fn new_kitchen() -> Kitchen { Kitchen { pace: Pace { move_time: 90s, reveal_time
 fn Kitchen.start_game(edit self, edit tx: Tx, table_name: Name) -> List<ClientId> {
   players = List.filled_by(3, _ => @connect())
   for at, client in players { @join(edit tx, client, table_name, "p{at}") }
-  @at_own_table(edit tx, players[0], (party, mail) => party.start(edit mail, players[0]))
+  @at_own_table(edit tx, players[0], :start)
   players
 }
 
@@ -45,11 +45,7 @@ test "a game that's called off leaves its players at the table, ready for anothe
   players = state.start_game(edit tx, "oak")
   state.call_off_at(edit tx, "oak")
   expect state.take_outbox(players[1]).text.contains("a fault in the server has ended this game")
-  expect state.at_own_table(
-    edit tx,
-    players[1],
-    (party, mail) => party.start(edit mail, players[1]),
-  ) succeeds
+  expect state.at_own_table(edit tx, players[1], :start) succeeds
 }
 
 // Long enough for some twenty steps of a game, or for a deserted one to end.
@@ -85,40 +81,16 @@ test "whatever clients do, each sits where the kitchen thinks, and nothing is le
     {
       match step {
         :join(who) => draft.join(edit tx, clients[who], "oak", "p{who}")
-        :bot(who, number) => {
-          draft.at_own_table(
-            edit tx,
-            clients[who],
-            (party, mail) => party.seat_computer(edit mail, clients[who], "r{number}"),
-          )
-        }
-        :dismiss(who, number) => {
-          draft.at_own_table(
-            edit tx,
-            clients[who],
-            (party, mail) => party.dismiss(edit mail, clients[who], "r{number}"),
-          )
-        }
+        :bot(who, number) => draft.at_own_table(edit tx, clients[who], :bot("r{number}"))
+        :dismiss(who, number) => draft.at_own_table(edit tx, clients[who], :dismiss("r{number}"))
         :leave(who) => draft.leave(edit tx, clients[who])
         :redial(who) => {
           draft.disconnect(edit tx, clients[who])
           clients[who] = draft.connect()
         }
         :rejoin(who, seat) => draft.rejoin(edit tx, clients[who], "oak", keys.get(seat) else "")
-        :start(who) => {
-          draft.at_own_table(
-            edit tx,
-            clients[who],
-            (party, mail) => party.start(edit mail, clients[who]),
-          )
-        }
-        :play(who, move) => {
-          draft.at_own_table(
-            edit tx,
-            clients[who],
-            (party, mail) => party.play(edit mail, clients[who], move),
-          )
-        }
+        :start(who) => draft.at_own_table(edit tx, clients[who], :start)
+        :play(who, move) => draft.at_own_table(edit tx, clients[who], :play(move))
         :wait => draft.let_time_pass(edit tx)
       }
     } catch _ {
@@ -128,11 +100,7 @@ test "whatever clients do, each sits where the kitchen thinks, and nothing is le
     state = draft
     for client in clients {
       if state.clients.at(client).table_name is none { continue }
-      expect state.at_own_table(
-        edit tx,
-        client,
-        (party, mail) => party.look(edit mail, client),
-      ) succeeds
+      expect state.at_own_table(edit tx, client, :look) succeeds
       _ = state.take_outbox(client)
     }
   }

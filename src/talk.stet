@@ -78,29 +78,8 @@ fn run(edit state: Kitchen, edit tx: Tx, client: ClientId, order: Command) {
     :quit => state.say_goodbye(edit tx, client)
     :join(table_name, name) => state.join(edit tx, client, table_name, name)
     :rejoin(table_name, key) => state.rejoin(edit tx, client, table_name, key)
-    :bot(name) => {
-      state.at_own_table(
-        edit tx,
-        client,
-        (party, mail) => party.seat_computer(edit mail, client, name),
-      )
-    }
-    :dismiss(name) => {
-      state.at_own_table(edit tx, client, (party, mail) => party.dismiss(edit mail, client, name))
-    }
     :leave => state.leave(edit tx, client)
-    :look => state.at_own_table(edit tx, client, (party, mail) => party.look(edit mail, client))
-    :start => state.at_own_table(edit tx, client, (party, mail) => party.start(edit mail, client))
-    :play(move) => {
-      state.at_own_table(edit tx, client, (party, mail) => party.play(edit mail, client, move))
-    }
-    :give(name, chips) => {
-      state.at_own_table(
-        edit tx,
-        client,
-        (party, mail) => party.give(edit mail, client, name, chips),
-      )
-    }
+    :at_table(request) => state.at_own_table(edit tx, client, request)
   }
 }
 
