@@ -8,7 +8,7 @@ import ./command { Name }
 import ./computer
 import ./game { Game, Move, Phase, PlayerCount }
 import ./shuffle { shuffled_deck }
-import ./story
+import ./wording/story
 
 part party/seating    // sitting down and getting up
 part party/keys       // taking a seat again

@@ -3,12 +3,12 @@ import net
 import shared_state { Tx }
 import tasks
 import server/listener
-import ./cards
 import ./command { Command }
 import ./game
 import ./kitchen { Kitchen, Shared }
 import ./party { ClientId }
 import ./pieces { Piece }
+import ./wording/cards
 
 const max_line_size = 256
 const welcome = "Welcome to Kitchen Marble Run! Type join TABLE NAME to sit down, or help.\n"

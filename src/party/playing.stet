@@ -62,9 +62,7 @@ pub fn Party.play(edit self, edit mail: List<Notice>, client: ClientId, move: Mo
   contest.game.play(seat, move)
   @seats[seat].person().has_stalled = false
 
-  awaited = @awaited_names()
-  waiting = if awaited.is_empty() { "" } else { " Waiting for {awaited.join(", ")}." }
-  mail.push(Notice { to: client, text: "{story.confirmation(move)}{waiting}\n" })
+  mail.push(Notice { to: client, text: story.confirmation(move, @awaited_names()) })
   @advance_if_all_moved(edit mail)
 }
 

@@ -1,5 +1,5 @@
 // Lists pieces with the numbers that a player needs to judge them.
-import ./pieces { Marble, Piece }
+import ../pieces { Marble, Piece }
 
 const heading = "  piece     what it is             drop  entry speed  friction cork/glass/steel\n"
 

@@ -1,7 +1,7 @@
 import random
-import ./bank { Stake }
-import ./game { Game }
-import ./helpers { advance_to, end_step, laid_track, unshuffled }
+import ../bank { Stake }
+import ../game { Game }
+import ../helpers { advance_to, end_step, laid_track, unshuffled }
 
 const names: List<Text> = ["ann", "bob", "cleo"]
 

@@ -1,10 +1,10 @@
 // Puts a game into words for one player. It's only given that player's View, so it has no secrets
 // to let slip. `names` has a name for each seat.
-import ./bank { Bet, Gift, Payout }
+import ../bank { Bet, Gift, Payout }
+import ../game { Move, View }
+import ../physics { Failure, Run }
+import ../pieces { Kind, Marble, Piece }
 import ./cards
-import ./game { Move, View }
-import ./physics { Failure, Run }
-import ./pieces { Kind, Marble, Piece }
 
 pub const last_pot_rule = """
   After the last round, the pot is shared out in proportion to what each player was paid in this
@@ -39,11 +39,17 @@ pub fn news(view: View, names: [Text]) -> Text {
 // Everything that a player can see, for one who has lost their place. `awaited` names those who
 // are there and have yet to move.
 pub fn overview(view: View, names: [Text], awaited: [Text]) -> Text {
-  if view.phase is :settled(_) {
-    return "{round_title(view, names)}{news(view, names)}{hand(view)}"
+  scene = if view.phase is :settled(payouts) {
+    "{track(view, names)}{settlement(view, payouts, names)}"
+  } else {
+    round_so_far(view, names)
   }
 
-  var text = "{round_title(view, names)}\n{chips(view, names)}{track(view, names)}"
+  "{round_title(view, names)}\n{scene}{hand(view)}{whose_move(view, awaited)}"
+}
+
+fn round_so_far(view: View, names: [Text]) -> Text {
+  var text = "{chips(view, names)}{track(view, names)}"
   for marble in Marble.all {
     if view.bank.bets.any(bet => bet.marble == marble) { text.add(bets_on(view, marble, names)) }
   }
@@ -53,14 +59,19 @@ pub fn overview(view: View, names: [Text], awaited: [Text]) -> Text {
   }
 
   if view.sealed_bet is some(bet) { text.add("Your sealed bet: {wager(view, bet)}.\n") }
-  text.add(hand(view))
-  if view.is_awaited[view.seat] {
-    if view.phase is :betting(marble) { return text + ask_for_bet(view, marble) }
-    return text + if view.phase is :drafting { draft(view) } else { build(view) }
+  text
+}
+
+fn whose_move(view: View, awaited: [Text]) -> Text {
+  if not view.is_awaited[view.seat] {
+    return if awaited.is_empty() { "" } else { waiting_for(awaited) }
   }
 
-  if awaited.is_empty() { text } else { "{text}Waiting for {awaited.join(", ")}.\n" }
+  if view.phase is :betting(marble) { return ask_for_bet(view, marble) }
+  if view.phase is :drafting { draft(view) } else { build(view) }
 }
+
+fn waiting_for(awaited: [Text]) -> Text { "Waiting for {awaited.join(", ")}.\n" }
 
 // How a game ended, from its last settlement on. Nothing is face down by then, so it's the same for
 // every seat.
@@ -68,13 +79,16 @@ pub fn ending(settled: View, over: View, names: [Text]) -> Text {
   "The last game ended like this:{news(settled, names)}{news(over, names)}"
 }
 
-pub fn confirmation(move: Move) -> Text {
-  match move {
+// The reply to a move that's taken.
+pub fn confirmation(move: Move, awaited: [Text]) -> Text {
+  done: Text = match move {
     :pick(piece) => "You take the {piece.title}."
     :place(piece) => "You lay the {piece.title} face down."
     :bet(_, _, _) => "Your bet is sealed."
     :pass(marble) => "You pass on {marble.name}."
   }
+
+  if awaited.is_empty() { "{done}\n" } else { "{done} {waiting_for(awaited)}" }
 }
 
 // What a player is told once a gift has been made.
