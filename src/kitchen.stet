@@ -4,6 +4,7 @@ import shared_state { SharedState, Table, Tx, Visitor }
 import tasks
 import ./command { Name, TableCommand }
 import ./party { ClientId, Notice, Pace, Party }
+import ./wording/phrases
 
 pub const max_clients = 5000
 const max_tables = 2 * max_clients
@@ -56,12 +57,12 @@ pub fn Kitchen.tell(edit self, edit tx: Tx, client: ClientId, text: Str) {
   edit outbox = @clients.at_to_edit(client).outbox
   if outbox.is_last { return }
   outbox.is_last = outbox.text.size + text.size > max_outbox_size
-  outbox.text.add(if outbox.is_last { "You fell too far behind. Goodbye.\n" } else { text })
+  outbox.text.add(if outbox.is_last { phrases.too_far_behind } else { text })
   tx.wake_all(output_added_for(client))
 }
 
 pub fn Kitchen.say_goodbye(edit self, edit tx: Tx, client: ClientId) {
-  @tell(edit tx, client, "Goodbye.\n")
+  @tell(edit tx, client, phrases.goodbye)
   @clients.at_to_edit(client).outbox.is_last = true
 }
 
@@ -143,13 +144,13 @@ pub fn Kitchen.rejoin(edit self, edit tx: Tx, client: ClientId, table_name: Name
   @clients.at_to_edit(client).table_name = table_name
   if displaced is some(other) {
     @clients.at_to_edit(other).table_name = none
-    @tell(edit tx, other, "Another connection has used your key, and taken your seat.\n")
+    @tell(edit tx, other, phrases.seat_taken)
   }
 }
 
 pub fn Kitchen.leave(edit self, edit tx: Tx, client: ClientId) {
   @unseat(edit tx, client, @table_of(client))
-  @tell(edit tx, client, "You leave the table.\n")
+  @tell(edit tx, client, phrases.you_leave)
 }
 
 fn Kitchen.unseat(edit self, edit tx: Tx, client: ClientId, table_name: Name) {

@@ -8,6 +8,7 @@ import ./command { Name }
 import ./computer
 import ./game { Game, Move, Phase, PlayerCount }
 import ./shuffle { shuffled_deck }
+import ./wording/phrases
 import ./wording/story
 
 part party/seating    // sitting down and getting up
@@ -45,10 +46,6 @@ type Occupant = person(Person) | computer
 data Seat { name: Name, occupant: Occupant }
 
 fn Seat.is_computer(self) -> Bool { @occupant is :computer }
-
-fn Seat.label(self) -> Text {
-  if @is_computer() { "{@name} (computer)" } else { @name }
-}
 
 fn Seat.client(self) -> ClientId? {
   if @occupant is :person(person) { person.client } else { none }
@@ -126,7 +123,7 @@ pub fn Party.start(edit self, edit mail: List<Notice>, client: ClientId) {
   @forget_stalls()
 
   starter = @seats[@seat_of(client)].name
-  @tell_all(edit mail, "{starter} starts the game. You have {@pace.move_time} for each move.\n")
+  @tell_all(edit mail, phrases.starts_game(starter, @pace.move_time))
   @tell_all(edit mail, story.last_pot_rule)
   @tell_each(edit mail, at => @key_reminder(at))
   @begin_step(edit mail, Game(size, List.filled_by(size, _ => shuffled_deck())))

@@ -9,9 +9,9 @@ import ./kitchen { Kitchen, Shared }
 import ./party { ClientId }
 import ./pieces { Piece }
 import ./wording/cards
+import ./wording/phrases
 
 const max_line_size = 256
-const welcome = "Welcome to Kitchen Marble Run! Type join TABLE NAME to sit down, or help.\n"
 
 const how_to_get_in =
   "If you have a seat there, type rejoin TABLE KEY. Otherwise, choose another table."
@@ -34,7 +34,7 @@ fn disconnect(client: ClientId) {
 
 pub fn handle_connection(edit connection: listener.Connection) {
   guest = Guest { client: shared_state.change(Shared, (state, _) => state.connect()) }
-  connection.send(welcome)
+  connection.send(phrases.welcome)
   loop {
     outbox = shared_state.change(Shared, (state, _) => state.take_outbox(guest.client))
     connection.send(outbox.text)
@@ -119,10 +119,10 @@ table explain_game(refusal: game.Refusal) -> Text {
 // The listener calls this whenever a connection ends, unless handle_connection returned normally.
 pub fn send_goodbye(socket: net.Conn, reason: listener.EndReason) {
   goodbye = match reason {
-    :full => "The kitchen is full. Try again later.\n"
-    :draining => "The kitchen is closing. Goodbye.\n"
-    :idle => "You've been quiet for a long time. Goodbye.\n"
-    :too_long => "That line was too long. Goodbye.\n"
+    :full => phrases.kitchen_full
+    :draining => phrases.kitchen_closing
+    :idle => phrases.silent_too_long
+    :too_long => phrases.line_too_long
     :stopped(_) | :closed | :aborted => return
   }
 

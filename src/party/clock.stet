@@ -70,6 +70,6 @@ pub fn Party.keep_time(edit self, edit mail: List<Notice>) -> List<ClientId> {
   }
 
   late = @awaited_names()
-  if not late.is_empty() { @tell_all(edit mail, "Time's up for {late.join(", ")}.\n") }
+  if not late.is_empty() { @tell_all(edit mail, phrases.time_is_up(late)) }
   @advance(edit mail)
 }

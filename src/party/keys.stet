@@ -5,9 +5,9 @@ fn Party.seat_with_key(self, key: Str) -> Size? {
   @seats.find_where(seat => seat.key() is some(own) and sha256.constant_time_eq(own, key))
 }
 
-fn Party.rejoin_line(self, at: Size) -> Text { "rejoin {@table_name} {@seats[at].person().key}\n" }
+fn Party.key_at(self, at: Size) -> Str { @seats[at].person().key }
 
-fn Party.key_reminder(self, at: Size) -> Text { "If you're cut off, type: {@rejoin_line(at)}" }
+fn Party.key_reminder(self, at: Size) -> Text { phrases.key_reminder(@table_name, @key_at(at)) }
 
 // Returns the client that had the seat until now, since a dead connection can take minutes to
 // notice, and its player shouldn't have to wait for that.
@@ -29,7 +29,7 @@ pub fn Party.rejoin(edit self, edit mail: List<Notice>, client: ClientId, key: S
   if @is_deserted() { @set_deadline(@pace.time_for(@game().phase)) }
   displaced = replace(edit @seats[at].person().client, client)
   @seats[at].person().has_stalled = false
-  @tell_all(edit mail, "{@seats[at].name} is back.\n")
+  @tell_all(edit mail, phrases.is_back(@seats[at].name))
   @look(edit mail, client)
 
   // Coming back makes no move, and leaves everyone else where they were.
@@ -48,5 +48,5 @@ pub fn Party.news_for_former_player(self, key: Str) -> Text? {
   ending = try @ending
   if not ending.keys.any(own => sha256.constant_time_eq(own, key)) { return none }
   if @seat_with_key(key) is not none { return none }
-  "{ending.text}Your seat was given up. To sit down, type join {@table_name} NAME.\n"
+  ending.text + phrases.seat_given_up(@table_name)
 }

@@ -13,13 +13,7 @@ fn count_arrival(edit arrivals: Bucket) {
 }
 
 fn Party.roll_call(self) -> Text {
-  advice = if @seats.size < game.min_players {
-    "A game needs {game.min_players} players. Type bot NAME to add a computer player."
-  } else {
-    "Anyone may type start."
-  }
-
-  "At the table: {@seats.map(seat => seat.label()).join(", ")}. {advice}\n"
+  phrases.roll_call(@seats.map(seat => (seat.name[..], seat.is_computer())))
 }
 
 pub fn Party.join(edit self, edit mail: List<Notice>, client: ClientId, name: Name) {
@@ -39,14 +33,10 @@ pub fn Party.join(edit self, edit mail: List<Notice>, client: ClientId, name: Na
   giving_way = @seat_to_give_up()
   @admit(name)
 
-  var news = "{name} sits down."
-  if giving_way is some(at) {
-    news = "The computer player {@seats.remove(at).name} gets up, and {news}"
-  }
-
+  got_up: Name? = if giving_way is some(at) { @seats.remove(at).name } else { none }
   person = Person { key: codec.hex(Random.bytes(16)), client, rejoins: no_arrivals() }
   @seats.push(Seat { name, occupant: :person(person) })
-  @tell_all(edit mail, "{news} {@roll_call()}")
+  @tell_all(edit mail, phrases.sits_down(name, got_up, @roll_call()))
 }
 
 // People come first, so at a full table this is the computer player that was seated last. Seats are
@@ -63,7 +53,7 @@ pub fn Party.seat_computer(edit self, edit mail: List<Notice>, client: ClientId,
 
   host = @seats[@seat_of(client)].name
   @seats.push(Seat { name, occupant: :computer })
-  @tell_all(edit mail, "{host} seats the computer player {name}. {@roll_call()}")
+  @tell_all(edit mail, phrases.seats_computer(host, name, @roll_call()))
 }
 
 // Counts a newcomer's arrival, or refuses them.
@@ -87,7 +77,7 @@ pub fn Party.dismiss(edit self, edit mail: List<Notice>, client: ClientId, name:
 
   host = @seats[@seat_of(client)].name
   @seats.remove(at)
-  @tell_all(edit mail, "{host} dismisses the computer player {name}. {@roll_call()}")
+  @tell_all(edit mail, phrases.dismisses(host, name, @roll_call()))
 }
 
 pub fn Party.leave(edit self, edit mail: List<Notice>, client: ClientId) {
@@ -97,7 +87,7 @@ pub fn Party.leave(edit self, edit mail: List<Notice>, client: ClientId) {
   at = @seat_of(client)
   if @contest is none {
     seat = @seats.remove(at)
-    return @tell_all(edit mail, "{seat.name} leaves. {@roll_call()}")
+    return @tell_all(edit mail, phrases.leaves(seat.name, @roll_call()))
   }
 
   @vacate(edit mail, at)
@@ -106,6 +96,6 @@ pub fn Party.leave(edit self, edit mail: List<Notice>, client: ClientId) {
 
 fn Party.vacate(edit self, edit mail: List<Notice>, at: Size) {
   client = @seats[at].person().client.take() else panic("nobody is in that seat")
-  mail.push(Notice { to: client, text: "To come back, type: {@rejoin_line(at)}" })
-  @tell_all(edit mail, "{@seats[at].name} has gone, and the game carries on.\n")
+  mail.push(Notice { to: client, text: phrases.how_to_come_back(@table_name, @key_at(at)) })
+  @tell_all(edit mail, phrases.has_gone(@seats[at].name))
 }

@@ -17,8 +17,7 @@ fn Party.count_stalls(edit self, edit mail: List<Notice>) -> List<ClientId> {
     client = @seats[at].client() else continue
     if not @game().awaits(at) { continue }
     if @seats[at].person().has_stalled {
-      why = "You leave the table, because you've twice kept others waiting until your time ran out."
-      mail.push(Notice { to: client, text: "{why}\n" })
+      mail.push(Notice { to: client, text: phrases.made_to_leave })
       @vacate(edit mail, at)
       removed.push(client)
     } else {

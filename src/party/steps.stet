@@ -138,7 +138,7 @@ fn Party.tell_news(self, edit mail: List<Notice>, next: Game) {
 }
 
 pub fn Party.call_off(edit self, edit mail: List<Notice>) {
-  @tell_all(edit mail, "\nSorry: a fault in the server has ended this game.\n")
+  @tell_all(edit mail, phrases.called_off)
   @clear_game(edit mail)
 }
 
