@@ -34,42 +34,6 @@ pub type Mistake =
   | bad_give
   | bad_gift_size
 
-pub fn Mistake.explain(self) -> Text {
-  match self {
-    :unknown_command => "that isn't a command. Type help to list them."
-    :bad_join => "to sit down, type join TABLE NAME."
-    :bad_rejoin => "to take your seat again, type rejoin TABLE KEY."
-    :bad_bot => "to seat a computer player, type bot NAME."
-    :bad_dismiss => "to remove a computer player, type dismiss NAME."
-    :bad_name => "a name has 1 to 16 letters (a to z), digits or hyphens."
-    :bad_piece => "name one piece, by the first word on its line."
-    :bad_bet => "a bet looks like bet cork 4 10, or bet steel mug 2."
-    :bad_stake => "a stake is 1 to {bank.max_stake} chips."
-    :bad_pass => "a pass names its marble. Type pass MARBLE, as in pass cork."
-    :bad_give => "to give chips to a player who has none, type give NAME CHIPS."
-    :bad_gift_size => "a gift is 1 to {bank.max_gift} chips."
-  }
-}
-
-pub const help = """
-  Commands:
-    join TABLE NAME        sit at a table, which is set up if it's new
-    bot NAME               seat a computer player at your table
-    dismiss NAME           remove a computer player
-    start                  begin a game, with 3 to 6 players
-    pick PIECE             draft a piece from the pack
-    place PIECE            lay a piece from your hand face down
-    bet MARBLE SPOT CHIPS  bet on where a marble stops, as in: bet cork 4 10
-    pass MARBLE            make no bet on a marble, as in: pass cork
-    give NAME CHIPS        give 1 to 10 chips to a player who has none, once a round
-    look                   show all that you can see
-    pieces                 list every piece
-    leave                  get up from the table
-    rejoin TABLE KEY       take your seat again, after losing the connection
-    quit                   hang up
-
-  """
-
 // Returns none for a blank line. Case and spacing don't matter.
 pub fn parse(line: [u8]) -> Command? fails Mistake {
   text = line.utf8_lossy().lower_ascii()

@@ -31,7 +31,7 @@ pub type Refusal =
   | not_a_computer
   | too_few_players
   | game_under_way
-  | table_closed
+  | game_under_way_with_advice  // for a join, which may have been meant as a rejoin
   | no_game
   | wrong_key
   | too_soon

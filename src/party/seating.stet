@@ -29,7 +29,7 @@ pub fn Party.join(edit self, edit mail: List<Notice>, client: ClientId, name: Na
 
   claim if fails { identical(@seats, old @seats) }
 
-  if @contest is not none { fail Refusal.table_closed }
+  if @contest is not none { fail Refusal.game_under_way_with_advice }
   giving_way = @seat_to_give_up()
   @admit(name)
 

@@ -5,6 +5,7 @@ fn forms() -> List<Text> {
 }
 
 expect forms().size == 9
+expect help.contains("with 3 to 6 players") and help.contains("give 1 to 10 chips")
 
 test "a command with too few or too many words is told how to type it" {
   form = each(forms())
@@ -13,8 +14,8 @@ test "a command with too few or too many words is told how to type it" {
   if count == words.size { return }
 
   line = "{words[0]}{" cork".repeat(count - 1)}"
-  _ = parse(line) catch mistake {
-    advice = mistake.explain()
+  _ = command.parse(line) catch mistake {
+    advice = explain_mistake(mistake)
     expect advice.contains(form)
       or (words[0] == "bet" and mistake is :bad_bet)
       or (form.ends_with(" PIECE") and mistake is :bad_piece)
