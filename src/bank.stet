@@ -36,7 +36,7 @@ pub fn prize(stake: Stake, place: Size, stop: Size) -> Int {
 
 // Pays each prize in full if the pot covers them all. If it doesn't, they all shrink in the same
 // proportion, rounded down, so that no seat is favored.
-fn share_out(prizes: [Int], pot: Int) -> List<Int> {
+fn shrink_to_pot(prizes: [Int], pot: Int) -> List<Int> {
   proved require pot >= 0 and every due in prizes { due >= 0 }
   claim result.size == prizes.size and result.sum() <= pot
   claim every at in 0..prizes.size {
@@ -48,16 +48,16 @@ fn share_out(prizes: [Int], pot: Int) -> List<Int> {
   total = prizes.sum()
   if total <= pot { return copy prizes }
 
-  var shares = List<Int>()
+  var paid = List<Int>()
   for at, due in prizes {
-    // Rounding down keeps the shares so far within their part of the pot.
-    invariant shares.size == at and shares.sum() * total <= prizes[..at].sum() * pot
-    invariant every i in 0..at { shares[i] >= 0 and shares[i] == prizes[i] * pot / total }
+    // Rounding down keeps the payouts so far within their part of the pot.
+    invariant paid.size == at and paid.sum() * total <= prizes[..at].sum() * pot
+    invariant every i in 0..at { paid[i] >= 0 and paid[i] == prizes[i] * pot / total }
 
-    shares.push(due * pot / total)
+    paid.push(due * pot / total)
   }
 
-  shares
+  paid
 }
 
 // `pot` is what earlier rounds carried over, and doesn't include the stakes of `bets`. `paid` is
@@ -99,6 +99,8 @@ pub fn Bank.can_afford(self, bet: Bet) -> Bool {
 }
 
 pub fn Bank.take_bet(edit self, bet: Bet) {
+  // The first lets the compiler drop the guards below, and is checked as tests run. Only the second
+  // makes every caller prove it, so that no bet can ever panic here.
   require @can_afford(bet)
   proved require @can_afford(bet)
   claim @bets == old @bets + [bet] and @pot == old @pot and @chips.size == (old @chips).size
@@ -134,8 +136,8 @@ fn payouts_for(bets: [Bet], stops: Stops, pot: Int) -> List<Payout> {
   }
 
   prizes = bets.map(bet => prize(bet.stake, bet.place, stops.of_marble(bet.marble)))
-  shares = share_out(prizes, pot)
-  List.filled_by(bets.size, at => Payout { bet: bets[at], due: prizes[at], paid: shares[at] })
+  paid = shrink_to_pot(prizes, pot)
+  List.filled_by(bets.size, at => Payout { bet: bets[at], due: prizes[at], paid: paid[at] })
 }
 
 // Pays the bets, and carries over what's left in the pot.
@@ -163,19 +165,20 @@ pub fn Bank.settle(edit self, stops: Stops) -> List<Payout> {
   payouts
 }
 
-fn credit(edit chips: List<Int>, payouts: [Payout]) {
-  proved require every payout in payouts { payout.bet.seat < chips.size }
+// Adds each payout to its seat's total.
+fn credit(edit totals: List<Int>, payouts: [Payout]) {
+  proved require every payout in payouts { payout.bet.seat < totals.size }
   proved require every payout in payouts { payout.paid >= 0 }
-  proved require every held in chips { held >= 0 }
-  claim chips.size == (old chips).size
-  claim chips.sum() == (old chips).sum() + payouts.sum(payout => payout.paid)
-  claim every seat in 0..chips.size { chips[seat] == (old chips)[seat] + paid_to(seat, payouts) }
+  proved require every total in totals { total >= 0 }
+  claim totals.size == (old totals).size
+  claim totals.sum() == (old totals).sum() + payouts.sum(payout => payout.paid)
+  claim every seat in 0..totals.size { totals[seat] == (old totals)[seat] + paid_to(seat, payouts) }
 
   for at, payout in payouts {
-    invariant chips.sum() == (old chips).sum() + payouts[..at].sum(each => each.paid)
-    invariant every held in chips { held >= 0 }
+    invariant totals.sum() == (old totals).sum() + payouts[..at].sum(each => each.paid)
+    invariant every total in totals { total >= 0 }
 
-    chips[payout.bet.seat] += payout.paid
+    totals[payout.bet.seat] += payout.paid
   }
 }
 
@@ -227,7 +230,7 @@ fn apportion(pot: Int, paid: [Int]) -> List<Int> {
 
   total = paid.sum()
 
-  // `lost` is what each seat loses by rounding, with `total` of those to a chip.
+  // `lost` is how far each seat's share is below its exact part, with `total` of those to a chip.
   var shares = List<Int>(), lost = List<Int>()
   for at, amount in paid {
     invariant shares.size == at and lost.size == at
@@ -262,6 +265,9 @@ fn apportion(pot: Int, paid: [Int]) -> List<Int> {
 
     seat = lost.find_max_by(amount => amount) else panic("somebody was paid")
     prove lost[seat] > 0
+
+    // A spare chip takes a share above its exact part, so `lost` turns negative. That's what keeps
+    // the seat from getting a second.
     shares[seat] += 1
     lost[seat] -= total
   }
