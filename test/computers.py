@@ -6,42 +6,28 @@ TABLES sets the number of games that are played to the end.
 import asyncio
 import os
 import re
-import resource
 import socket
-import subprocess
 import time
 from concurrent.futures import ProcessPoolExecutor
 
-PORT = int(os.environ["PORT"])
+from harness import HOST, MAX_CLIENTS, PORT, allow_files_for_a_full_server, play_until, running_server
+
 TABLES = int(os.environ.get("TABLES", 200))
-MAX_CLIENTS = 5_000
 
 
 async def sit_with_five_computers(number):
-    reader, writer = await asyncio.open_connection("127.0.0.1", PORT)
+    reader, writer = await asyncio.open_connection(HOST, PORT)
     writer.write(f"join t{number} ann\n".encode())
     writer.write("".join(f"bot r{seat}\n" for seat in range(1, 6)).encode())
     await reader.readuntil(b"r5 (computer). Anyone may type start.\n")
     return reader, writer
 
 
-async def play_until(reader, writer, ending):
-    """Starts a game, and moves as soon as it's asked. Returns the line that starts with `ending`."""
-    writer.write(b"start\n")
-    previous = ""
-    while not (line := (await reader.readline()).decode()).startswith(ending):
-        assert line and not re.search("Sorry|Time's up|Waiting for", line), line
-        if match := re.match(r"Your move: (pick|place)", line):
-            writer.write(f"{match[1]} {previous.split()[0]}\n".encode())
-        elif match := re.match(r"Your move: bet (\w+)", line):
-            writer.write(f"bet {match[1]} 5 3\n".encode())
-        previous = line
-    return line
-
-
 async def every_game_ends_with_all_its_chips():
     tables = [await sit_with_five_computers(number) for number in range(TABLES)]
-    for line in await asyncio.gather(*(play_until(*table, "Final chips") for table in tables)):
+    for told in await asyncio.gather(*(play_until(*table, "Final chips") for table in tables)):
+        assert not re.search("Time's up|Waiting for", told), told
+        line = told.splitlines()[-1]
         chips = [int(count) for count in re.findall(r" (\d+)[,.]", line)]
         assert len(chips) == 6 and sum(chips) == 360, line
 
@@ -57,7 +43,7 @@ async def a_full_kitchen_runs_out_of_time_at_once():
 
 def slowest_look():
     """Keeps looking at a table of its own, until someone else sits down there."""
-    stream = socket.create_connection(("127.0.0.1", PORT), 30).makefile("rw")
+    stream = socket.create_connection((HOST, PORT), 30).makefile("rw")
     print("join quiet bob", file=stream, flush=True)
     while "bob sits down" not in (line := stream.readline()):
         assert line
@@ -72,28 +58,18 @@ def slowest_look():
 
 
 def with_onlooker(load, *options):
-    command = [os.environ["PROGRAM"], "--listen", f"127.0.0.1:{PORT}", *options]
     # The onlooker has a process of its own, so that it only times the server.
-    with ProcessPoolExecutor(1) as pool:
-        server = subprocess.Popen(command, stdout=subprocess.PIPE)
-        try:
-            assert server.stdout.readline().startswith(b"listening on"), "the server didn't start"
-            onlooker = pool.submit(slowest_look)
-            with socket.create_connection(("127.0.0.1", PORT), 30) as cleo:
-                asyncio.run(asyncio.wait_for(load(), 300))
-                cleo.sendall(b"join quiet cleo\n")
-                slowest = onlooker.result(30)
-        finally:
-            server.kill()
-            server.wait()
+    with ProcessPoolExecutor(1) as pool, running_server(*options):
+        onlooker = pool.submit(slowest_look)
+        with socket.create_connection((HOST, PORT), 30) as cleo:
+            asyncio.run(asyncio.wait_for(load(), 300))
+            cleo.sendall(b"join quiet cleo\n")
+            slowest = onlooker.result(30)
     print(f"{load.__name__}: the slowest look took {slowest:.3f}s")
     assert slowest < 1
 
 
-# The server gives three quarters of its files to connections.
-_, most_files = resource.getrlimit(resource.RLIMIT_NOFILE)
-resource.setrlimit(resource.RLIMIT_NOFILE, (2 * MAX_CLIENTS, most_files))
-
 if __name__ == "__main__":
+    allow_files_for_a_full_server()
     with_onlooker(every_game_ends_with_all_its_chips, "--reveal-time", "0s")
     with_onlooker(a_full_kitchen_runs_out_of_time_at_once, "--move-time", "1s")

@@ -1,20 +1,17 @@
 #!/usr/bin/env python3
 """Takes the built server to its limits, where the memory that it uses is real."""
 import itertools
-import os
 import re
-import resource
 import socket
-import subprocess
 
-PORT = int(os.environ["PORT"])
-MAX_CLIENTS = 5_000
+from harness import HOST, MAX_CLIENTS, PORT, allow_files_for_a_full_server, running_server
+
 MAX_TABLES = 10_000
 
 
 class Client:
     def __init__(self):
-        self.socket = socket.create_connection(("127.0.0.1", PORT), 30)
+        self.socket = socket.create_connection((HOST, PORT), 30)
         self.lines = self.socket.makefile()
         self.greeting = self.lines.readline()
 
@@ -115,20 +112,11 @@ def one_connection_too_many_is_turned_away():
 
 
 def with_server(check, **arguments):
-    command = [os.environ["PROGRAM"], "--listen", f"127.0.0.1:{PORT}"]
-    server = subprocess.Popen(command, stdout=subprocess.PIPE)
-    try:
-        assert server.stdout.readline().startswith(b"listening on"), "the server didn't start"
+    with running_server():
         check(**arguments)
-    finally:
-        server.kill()
-        server.wait()
 
 
-# The server gives three quarters of its files to connections.
-_, most_files = resource.getrlimit(resource.RLIMIT_NOFILE)
-resource.setrlimit(resource.RLIMIT_NOFILE, (2 * MAX_CLIENTS, most_files))
-
+allow_files_for_a_full_server()
 with_server(every_command_works_in_a_full_kitchen, is_crowd_seated=True)
 with_server(every_command_works_in_a_full_kitchen, is_crowd_seated=False)
 with_server(deserted_games_shut_nobody_out)

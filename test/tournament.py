@@ -8,17 +8,17 @@ import asyncio
 import os
 import random
 import re
-import subprocess
 from fractions import Fraction
 
-PORT = int(os.environ["PORT"])
+from harness import HOST, PORT, running_server
+
 TABLES = int(os.environ.get("TABLES", 40))
 MARBLES = ["cork", "glass", "steel"]
 CARD = re.compile(r"^  (\w+) +(.+?) +(-?\d+)  (any|\d+ to \d+|\d+ or more) +(\d+)/(\d+)/(\d+)$", re.M)
 
 
 async def connect():
-    reader, writer = await asyncio.open_connection("127.0.0.1", PORT)
+    reader, writer = await asyncio.open_connection(HOST, PORT)
     await reader.readline()
     return reader, writer
 
@@ -183,12 +183,7 @@ async def tournament():
     assert any(each["gifts"] for players in games for rounds in players for each in rounds)
 
 
-command = [os.environ["PROGRAM"], "--listen", f"127.0.0.1:{PORT}", "--reveal-time", "0s"]
-server = subprocess.Popen(command, stdout=subprocess.PIPE)
-try:
-    assert server.stdout.readline().startswith(b"listening on"), "the server didn't start"
+with running_server("--reveal-time", "0s") as server:
     asyncio.run(tournament())
     server.terminate()
     assert server.wait(10) == 0, "the server didn't stop cleanly"
-finally:
-    server.kill()

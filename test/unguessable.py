@@ -3,12 +3,10 @@
 
 The tests in src/ are given their random numbers, so they can't show that the real ones differ.
 """
-import os
 import re
 import socket
-import subprocess
 
-PORT = int(os.environ["PORT"])
+from harness import HOST, PORT, running_server
 
 
 def read_until(stream, ending):
@@ -21,21 +19,15 @@ def read_until(stream, ending):
 
 
 def first_screens():
-    command = [os.environ["PROGRAM"], "--listen", f"127.0.0.1:{PORT}"]
-    server = subprocess.Popen(command, stdout=subprocess.PIPE)
-    try:
-        assert server.stdout.readline().startswith(b"listening on"), "the server didn't start"
+    with running_server():
         players = []
         for name in ["ann", "bob", "cleo"]:
-            stream = socket.create_connection(("127.0.0.1", PORT), 30).makefile("rw")
+            stream = socket.create_connection((HOST, PORT), 30).makefile("rw")
             print(f"join oak {name}", file=stream, flush=True)
             read_until(stream, "sits down")
             players.append(stream)
         print("start", file=players[0], flush=True)
         return [read_until(stream, "Your move") for stream in players]
-    finally:
-        server.kill()
-        server.wait()
 
 
 runs = [first_screens(), first_screens()]
