@@ -100,7 +100,7 @@ pub fn Bank.can_afford(self, bet: Bet) -> Bool {
 
 pub fn Bank.take_bet(edit self, bet: Bet) {
   // The first lets the compiler drop the guards below, and is checked as tests run. Only the second
-  // makes every caller prove it, so that no bet can ever panic here.
+  // makes every caller prove it, so that the first can never fail.
   require @can_afford(bet)
   proved require @can_afford(bet)
   claim @bets == old @bets + [bet] and @pot == old @pot and @chips.size == (old @chips).size
@@ -144,6 +144,7 @@ fn payouts_for(bets: [Bet], stops: Stops, pot: Int) -> List<Payout> {
 pub fn Bank.settle(edit self, stops: Stops) -> List<Payout> {
   claim is_settlement(old self, self, stops, result)
   claim @bets.is_empty() and @net_gifts == old @net_gifts
+  claim @paid.sum() == (old @paid).sum() + result.sum(payout => payout.paid)
 
   // However short the pot is, being exactly right never loses chips.
   claim every payout in result {
