@@ -36,6 +36,9 @@ fn Party.advance(edit self, edit mail: List<Notice>) -> List<ClientId> {
   claim if @contest is not none { is_after_stalls(old self, self) }
   claim (old mail).is_prefix_of(mail)
 
+  // The last settlement ends the game.
+  claim if Party.tell_result called { @contest is none }
+
   // If everyone has moved, it counts against nobody, and there's only the news to tell.
   claim if has_all_moves(old self) {
     is_news(self, mail[(old mail).size..]) and identical(@seats, old @seats) and result.is_empty()
